@@ -1,0 +1,15 @@
+# Notes
+
+## Open questions about the spec
+- **What is an example "that would settle the matter"?** Taken to be an entry of the batch itself, shown with each way that the survivors read it, so that someone can look up what it really means. No made-up values are offered.
+- **Can 03/04 be a month and a year?** The spec gives it two readings, so by default it's a day and a month. Trying MM/YY and YY/MM too would leave every batch of days and months unsettled. The cost is that card expiry dates such as 03/27 are read as 27 March, unless the caller adds those candidates.
+- **Is the year ever followed by the day?** YYYY-DD-MM isn't tried by default, since it would put 2024-03-04 in doubt. A caller can add it.
+- **Does a survivor that can't read an entry disagree with one that can?** Taken as yes. With one bad entry allowed, a single 25/04/2024 doesn't rule out MM/DD/YYYY, and isn't converted.
+
+## Rules that must always hold
+1. A convention survives exactly when the entries that it can't read are within the number that I allowed. Every other candidate is rejected, and none goes missing.
+2. A value is converted when, and only when, every surviving convention reads it the same way. If nothing survives, nothing is converted.
+3. I never get a wrong value: if my batch's real convention is a candidate, and the batch has no more bad entries than I allowed, each converted value is what that convention says.
+4. Each rejected convention comes with entries that it really can't read, and enough of them to rule it out.
+5. The examples are enough: once I know what they mean, no disagreement is left anywhere in the batch.
+6. Reading loses nothing and invents nothing. A number keeps every digit, a date is one that exists, and no century, year or day is guessed.
