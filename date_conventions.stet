@@ -1,0 +1,160 @@
+// The ways to write a date in digits.
+import time
+import ./convention { Convention, Flaw }
+
+pub table DateField | symbol: Str | min_digits: Size | max_digits: Size {
+  day               | "DD"        | 1                | 2
+  month             | "MM"        | 1                | 2
+  year              | "YYYY"      | 4                | 4
+  short_year        | "YY"        | 2                | 2
+}
+
+pub table Separator | mark: Str {
+  slash             | "/"
+  dash              | "-"
+  dot               | "."
+  space             | " "
+  unseparated       | ""
+}
+
+// One way to write a date, such as DD/MM/YYYY.
+pub data DateConvention { fields: List<DateField>, separator: Separator }
+  where is_field_order(fields)
+
+// A date has a month, with a day, a year or both.
+fn is_field_order(fields: [DateField]) -> Bool {
+  fields.size >= 2
+    and fields.count(field => field is :month) == 1
+    and fields.count(field => field is :day) <= 1
+    and fields.count(field => field is :year | :short_year) <= 1
+}
+
+DateConvention is Shown {
+  fn text(self) -> Text { @fields.map(field => field.symbol).join(@separator.mark) }
+}
+
+pub type ShortYear = Int where 0 <= it <= 99
+pub type Year = full(time.Year) | short(ShortYear) | unknown
+
+// A date with just the parts that were written.
+pub data DateValue { year: Year, month: time.Month, day: time.Day? }
+
+// Spells the month out, since this is shown to people who are unsure of the order.
+DateValue is Shown {
+  fn text(self) -> Text {
+    day = if @day is some(number) { "{number} " } else { "" }
+    year = match @year {
+      :full(number) => " {number.zero_pad(4)}"
+      :short(number) => " '{number.zero_pad(2)}"
+      :unknown => ""
+    }
+
+    "{day}{time.month_names[@month - 1]}{year}"
+  }
+}
+
+// Returns none unless the day, the month and all of the year were written.
+pub fn DateValue.to_date(self) -> time.Date? {
+  :full(year) = @year else return none
+  time.Date.of(year, @month, try @day)
+}
+
+// Like `to_date`, but puts a two-digit year in the hundred years that begin with `first_year`. That
+// can leave no such date, as with 29 February 1900.
+pub fn DateValue.to_date_from(self, first_year: time.Year) -> time.Date? {
+  :short(year) = @year else return @to_date()
+  time.Date.of(first_year + (year - first_year).floor_mod(100), @month, try @day)
+}
+
+const digits = ascii_set("0123456789")
+
+pub DateConvention is Convention {
+  Value = DateValue
+
+  fn parse(self, text: Str) -> DateValue fails Flaw {
+    var rest = text.bytes, year = Year.unknown, month = 0, day: Int? = none
+    for at, field in @fields {
+      if at > 0 {
+        rest = rest.strip_prefix(@separator.mark) else fail Flaw.wrong_shape
+      }
+
+      // With no separator, only a field's full width says where it ends.
+      width = if @separator is :unseparated { field.max_digits } else { rest.skip(0, digits) }
+      if width < field.min_digits or width > min(field.max_digits, rest.size) {
+        fail Flaw.wrong_shape
+      }
+
+      number = rest[..width].parse_digits(10) else fail Flaw.wrong_shape
+      match field {
+        :day => day = number
+        :month => month = number
+        :year => year = :full(number)
+        :short_year => year = :short(number)
+      }
+
+      rest = rest[width..]
+    }
+
+    if not rest.is_empty() { fail Flaw.wrong_shape }
+    existing_date(year, month, day)
+  }
+}
+
+fn existing_date(year: Year, month: Int, day: Int?) -> DateValue fails Flaw {
+  if month < 1 or month > 12 { fail Flaw.no_such_month }
+  number = day else return DateValue { year, month, day: none }
+
+  // 29 February is allowed if any year that fits has one. 2000 was a leap year.
+  fitting_year: Int = match year {
+    :full(full) => full
+    :short(short) => 2000 + short
+    :unknown => 2000
+  }
+
+  if number < 1 or number > time.days_in_month(fitting_year, month) { fail Flaw.no_such_day }
+  DateValue { year, month, day: number }
+}
+
+// Reads a pattern such as "DD/MM/YYYY" or "YYMMDD", which is also how a convention prints.
+pub DateConvention is FromText {
+  fn read(text: Str) -> DateConvention? {
+    separator = Separator.all.first_where(each => text.contains(each.mark)) else :unseparated
+    var fields = List<DateField>(), rest = text
+    while fields.size < 3 and not rest.is_empty() {
+      decreases 3 - fields.size
+
+      if not fields.is_empty() { rest = try rest.strip_prefix(separator.mark) }
+      field = try DateField.all.first_where(each => rest.starts_with(each.symbol))
+      fields.push(field)
+      rest = rest.trim_prefix(field.symbol)
+    }
+
+    if rest.is_empty() and is_field_order(fields) {
+      DateConvention { fields, separator }
+    } else {
+      none
+    }
+  }
+}
+
+const usual_orders: List<List<DateField>> = [
+  [:day, :month, :year],
+  [:month, :day, :year],
+  [:year, :month, :day],
+  [:day, :month, :short_year],
+  [:month, :day, :short_year],
+  [:short_year, :month, :day],
+  [:day, :month],
+  [:month, :day],
+  [:month, :year],
+  [:year, :month],
+]
+
+// The candidates that are tried unless the caller gives others. YYYY-DD-MM is left out because it
+// would put ISO dates in doubt, and MM/YY and YY/MM because they fit every MM/DD and DD/MM.
+pub fn DateConvention.usual() -> List<DateConvention> {
+  Separator.all.flat_map(separator => usual_orders.map(fields => DateConvention {
+    fields,
+    separator,
+  }))
+}

@@ -1,0 +1,110 @@
+import time
+import ./convention { Convention }
+
+fn pattern(text: Str) -> DateConvention { DateConvention.read(text) else panic("a valid pattern") }
+
+fn date(convention: Str, text: Str) -> DateValue { pattern(convention).parse(text) }
+
+test "the order of the fields decides the date" {
+  expect "{date("DD/MM/YY", "03/04/05")}" == "3 April '05"
+  expect "{date("MM/DD/YY", "03/04/05")}" == "4 March '05"
+  expect "{date("YY/MM/DD", "03/04/05")}" == "5 April '03"
+  expect "{date("DD.MM.YYYY", "3.4.2024")}" == "3 April 2024"
+  expect "{date("YYYYMMDD", "20240403")}" == "3 April 2024"
+  expect "{date("MM DD", "03 04")}" == "4 March"
+  expect "{date("YYYY-MM", "2024-03")}" == "March 2024"
+}
+
+test "text of another form is refused" {
+  text = each(
+    "",
+    "03/04",
+    "03/04/24",
+    "03/04/02024",
+    "003/04/2024",
+    "03-04-2024",
+    "03/04-2024",
+    "03//2024",
+    "03/04/2024/",
+    "03/04/2024 10:00",
+    "+3/04/2024",
+    "٣/04/2024",
+  )
+  expect date("DD/MM/YYYY", text) fails :wrong_shape
+}
+
+test "with no separator, every field has its full width" {
+  expect date("DDMMYYYY", each("3042024", "030420245", "03/42024", "0")) fails :wrong_shape
+}
+
+test "a date has to exist" {
+  expect date("DD/MM/YYYY", each("01/13/2024", "01/00/2024")) fails :no_such_month
+  expect date("DD/MM/YYYY", each("00/01/2024", "32/01/2024", "31/04/2024")) fails :no_such_day
+}
+
+test "29 February needs a year that could be a leap year" {
+  expect date("DD/MM/YYYY", each("29/02/2024", "29/02/2000")).day == 29
+  expect date("DD/MM/YY", each("29/02/24", "29/02/00")).day == 29
+  expect date("DD/MM", "29/02").day == 29
+  expect date("DD/MM/YYYY", each("29/02/2023", "29/02/1900")) fails :no_such_day
+  expect date("DD/MM/YY", "29/02/23") fails :no_such_day
+  expect date("DD/MM", "30/02") fails :no_such_day
+}
+
+test "no part of a date is guessed" {
+  expect date("DD/MM/YYYY", "03/04/2024").to_date() == time.Date.of(2024, 4, 3)
+  expect date("DD/MM/YY", "03/04/24").to_date() is none
+  expect date("DD/MM", "03/04").to_date_from(1950) is none
+  expect date("MM/YYYY", "03/2024").to_date_from(1950) is none
+}
+
+test "the caller chooses the century" {
+  expect date("DD/MM/YY", "03/04/50").to_date_from(1950) == time.Date.of(1950, 4, 3)
+  expect date("DD/MM/YY", "03/04/49").to_date_from(1950) == time.Date.of(2049, 4, 3)
+  expect date("DD/MM/YY", "29/02/00").to_date_from(1900) is none
+  expect date("DD/MM/YYYY", "03/04/1812").to_date_from(1950) == time.Date.of(1812, 4, 3)
+}
+
+test "a pattern needs a month, no field twice and one separator" {
+  text = each(
+    "",
+    "MM",
+    "DD/YYYY",
+    "DD/MM/DD",
+    "YY/MM/YYYY",
+    "DD/MM-YYYY",
+    "DD/MM/",
+    "DDMM/YY",
+    "DD/MM/YYY",
+    "dd/mm",
+  )
+  expect DateConvention.read(text) is none
+}
+
+test "every usual convention is read back from its pattern" {
+  expect DateConvention.usual().size == 50
+  for convention in DateConvention.usual() { expect pattern("{convention}") == convention }
+}
+
+test "a date that's written in a convention is read back" (written: time.Date, is_padded: Bool) {
+  for convention in DateConvention.usual() {
+    width = if is_padded or convention.separator is :unseparated { 2 } else { 1 }
+    text = "{convention}"
+      .replace("YYYY", written.year.zero_pad(4))
+      .replace("YY", (written.year % 100).zero_pad(2))
+      .replace("MM", written.month.zero_pad(width))
+      .replace("DD", written.day.zero_pad(width))
+
+    value = convention.parse(text)
+    expect value.month == written.month
+    expect value.day == if convention.fields.has(:day) { written.day } else { none }
+    expect value.year
+      == if convention.fields.has(:year) {
+        :full(written.year)
+      } else if convention.fields.has(:short_year) {
+        :short(written.year % 100)
+      } else {
+        :unknown
+      }
+  }
+}
