@@ -1,6 +1,7 @@
 // What dates and numbers have in common: a convention reads an entry, or says why it can't.
+import unicode
 
-pub trait Convention: Owned + Copy + Shown {
+pub trait Convention: Owned + Copy + Equal + Shown {
   type Value: Owned + Copy + Equal + Shown
 
   // The text has no whitespace around it.
@@ -16,4 +17,14 @@ pub table Flaw  | reason: Str {
 
 Flaw is Shown {
   fn text(self) -> Text { @reason }
+}
+
+// A blank entry is a missing value, and says nothing about how the others are written.
+pub fn is_blank(entry: Str) -> Bool { unicode.trim(entry).is_empty() }
+
+// Returns none if the entry is blank, or if the convention can read it.
+pub fn flaw_in<C: Convention>(convention: C, entry: Str) -> Flaw? {
+  if is_blank(entry) { return none }
+  _ = convention.parse(unicode.trim(entry)) catch flaw { return flaw }
+  none
 }

@@ -5,6 +5,8 @@ pub module
 
 import ./convention
 import ./date_conventions
+import ./elimination
+import ./findings
 
 pub type ShortYear = date_conventions.ShortYear
 
@@ -15,3 +17,17 @@ pub type DateField = date_conventions.DateField
 pub type Separator = date_conventions.Separator
 pub type DateValue = date_conventions.DateValue
 pub type Year = date_conventions.Year
+
+pub type Findings<C: convention.Convention> = findings.Findings<C>
+pub type Rejection<C: convention.Convention> = elimination.Rejection<C>
+pub type BadEntry = elimination.BadEntry
+
+// Works out how a batch writes its dates. A candidate survives if it can read all but `allowed_bad`
+// of the entries that aren't blank.
+pub fn dates(
+  take batch: List<Text>,
+  allowed_bad: Size = 0,
+  candidates: [DateConvention] = DateConvention.usual(),
+) -> Findings<DateConvention> {
+  findings.examine(batch, allowed_bad, candidates)
+}

@@ -1,0 +1,44 @@
+fn names(conventions: [any Shown]) -> List<Text> { conventions.map(each => "{each}") }
+
+fn pattern(text: Str) -> DateConvention { DateConvention.read(text) else panic("a valid pattern") }
+
+fn why_rejected(found: Findings<DateConvention>, convention: Str) -> List<BadEntry> {
+  rejection = found.rejected.first_where(each => each.convention == pattern(convention))
+    else panic("it was rejected")
+  rejection.ruled_out_by
+}
+
+test "03/04 could be March or April" {
+  expect names(dates(["03/04"]).survivors) == ["DD/MM", "MM/DD"]
+}
+
+test "one entry rules a convention out for the whole batch" {
+  found = dates(["03/04/2024", "25/04/2024", "26/04/2024"])
+  expect names(found.survivors) == ["DD/MM/YYYY"]
+  expect found.rejected.size == 49
+  expect why_rejected(found, "MM/DD/YYYY") == [BadEntry { index: 1, flaw: :no_such_month }]
+  expect why_rejected(found, "DD-MM-YYYY") == [BadEntry { index: 0, flaw: :wrong_shape }]
+  expect found.bad_entries(pattern("MM/DD/YYYY")).map(bad => bad.index) == [1, 2]
+}
+
+test "a convention survives as many bad entries as are allowed, and no more" {
+  batch: List<Text> = ["n/a", "03/04/2024", "25/04/2024", "05/06/2024"]
+  expect dates(batch, allowed_bad: 0).survivors.is_empty()
+  expect names(dates(batch, allowed_bad: 1).survivors) == ["DD/MM/YYYY"]
+  expect names(dates(batch, allowed_bad: 2).survivors) == ["DD/MM/YYYY", "MM/DD/YYYY"]
+  expect why_rejected(dates(batch, allowed_bad: 1), "MM/DD/YYYY").map(bad => bad.index) == [0, 2]
+}
+
+test "a batch that mixes conventions has no survivor" {
+  expect dates(["25/04/2024", each("04/25/2024", "25-04-2024", "25/04/24")]).survivors.is_empty()
+}
+
+test "blank entries and the space around an entry rule nothing out" {
+  expect names(dates(["", " \t", "\u{a0}", " 2024-03-04\r\n"]).survivors) == ["YYYY-MM-DD"]
+  expect dates([]).survivors == DateConvention.usual()
+}
+
+test "the caller can choose the candidates" {
+  found = dates(["2024-25-04"], candidates: [pattern("YYYY-MM-DD"), pattern("YYYY-DD-MM")])
+  expect names(found.survivors) == ["YYYY-DD-MM"] and found.rejected.size == 1
+}

@@ -1,0 +1,68 @@
+// Tries each candidate on a batch, and keeps those that explain it.
+import ./convention { Convention, Flaw, flaw_in }
+
+// An entry that a convention can't read. The index is its place in the batch, from 0.
+pub data BadEntry { index: Size, flaw: Flaw }
+
+// `ruled_out_by` has the convention's first bad entries: one more than were allowed.
+pub data Rejection<C: Convention> { convention: C, ruled_out_by: List<BadEntry> }
+
+pub spec fn bad_count<C: Convention>(convention: C, batch: [Text]) -> Int {
+  batch.count(entry => flaw_in(convention, entry) is not none)
+}
+
+// Says that these are different entries of the batch, and that each has the flaw that it names.
+pub spec fn are_bad<C: Convention>(entries: [BadEntry], convention: C, batch: [Text]) -> Bool {
+  (every bad in entries {
+    bad.index < batch.size and flaw_in(convention, batch[bad.index]) == bad.flaw
+  }) and (every at in 1..entries.size { entries[at - 1].index < entries[at].index })
+}
+
+// Returns the entries that a convention can't read, and stops at the first that's over the
+// allowance. So a candidate that's far off costs almost nothing.
+pub fn find_bad_entries<C: Convention>(
+  convention: C,
+  batch: [Text],
+  allowed_bad: Size,
+) -> List<BadEntry> {
+  claim result.size == min(bad_count(convention, batch), allowed_bad + 1)
+  claim are_bad(result, convention, batch)
+
+  var found = List<BadEntry>()
+  for index, entry in batch {
+    invariant found.size == bad_count(convention, batch[..index]) and found.size <= allowed_bad
+    invariant are_bad(found, convention, batch) and every bad in found { bad.index < index }
+
+    flaw = flaw_in(convention, entry) else continue
+    found.push(BadEntry { index, flaw })
+    if found.size > allowed_bad { return found }
+  }
+
+  found
+}
+
+// Splits the candidates into the survivors and the rejected, each in the order given.
+pub fn eliminate<C: Convention>(
+  batch: [Text],
+  candidates: [C],
+  allowed_bad: Size,
+) -> (List<C>, List<Rejection<C>>) {
+  claim result.0 == candidates.filter(each => bad_count(each, batch) <= allowed_bad)
+  claim result.1.map(each => each.convention)
+    == candidates.filter(each => bad_count(each, batch) > allowed_bad)
+  claim every each in result.1 {
+    each.ruled_out_by.size == allowed_bad + 1 and are_bad(each.ruled_out_by, each.convention, batch)
+  }
+
+  var survivors = List<C>(), rejected = List<Rejection<C>>()
+  for convention in candidates {
+    bad_entries = find_bad_entries(convention, batch, allowed_bad)
+    if bad_entries.size <= allowed_bad {
+      survivors.push(convention)
+    } else {
+      rejected.push(Rejection { convention, ruled_out_by: bad_entries })
+    }
+  }
+
+  (survivors, rejected)
+}
