@@ -28,3 +28,11 @@ pub fn flaw_in<C: Convention>(convention: C, entry: Str) -> Flaw? {
   _ = convention.parse(unicode.trim(entry)) catch flaw { return flaw }
   none
 }
+
+// Returns none if the entry is blank, or if the convention can't read it.
+pub fn value_of<C: Convention>(convention: C, entry: Str) -> C.Value? {
+  claim (result is none) == (is_blank(entry) or flaw_in(convention, entry) is not none)
+
+  if is_blank(entry) { return none }
+  convention.parse(unicode.trim(entry)) catch _ { none }
+}

@@ -4,6 +4,7 @@
 pub module
 
 import ./convention
+import ./conversion
 import ./date_conventions
 import ./elimination
 import ./findings
@@ -19,6 +20,9 @@ pub type DateValue = date_conventions.DateValue
 pub type Year = date_conventions.Year
 
 pub type Findings<C: convention.Convention> = findings.Findings<C>
+pub type Verdict = findings.Verdict
+pub type Unsettled = findings.Unsettled
+pub type Outcome<Value> = conversion.Outcome<Value>
 pub type Rejection<C: convention.Convention> = elimination.Rejection<C>
 pub type BadEntry = elimination.BadEntry
 

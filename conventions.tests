@@ -42,3 +42,43 @@ test "the caller can choose the candidates" {
   found = dates(["2024-25-04"], candidates: [pattern("YYYY-MM-DD"), pattern("YYYY-DD-MM")])
   expect names(found.survivors) == ["YYYY-DD-MM"] and found.rejected.size == 1
 }
+
+fn shown(values: [any Shown?]) -> List<Text> {
+  values.map(each => if each is some(value) { "{value}" } else { "-" })
+}
+
+test "a settled batch is converted, even its entries that are ambiguous alone" {
+  found = dates(["03/04/2024", "", "25/04/2024", "soon"], allowed_bad: 1)
+  expect found.verdict() == :settled
+  expect shown(found.values()) == ["3 April 2024", "-", "25 April 2024", "-"]
+  expect found.outcomes[1] is :blank and found.outcomes[3] is :bad
+}
+
+test "an ambiguous batch converts only the entries that the survivors agree on" {
+  found = dates(["03/04/2024", "05/05/2024"])
+  expect found.verdict() == :ambiguous
+  expect found.outcomes[0] is :disputed
+  expect found.outcomes[1] is :converted(date) and "{date}" == "5 May 2024"
+  expect found.values() fails :ambiguous
+}
+
+test "several survivors settle a batch if they agree on all of it" {
+  found = dates(["05/05/2024", "6/6/2024"])
+  expect found.survivors.size == 2
+  expect shown(found.values()) == ["5 May 2024", "6 June 2024"]
+}
+
+test "an entry is disputed if a survivor takes it for a bad one" {
+  found = dates(["25/04/2024", "05/05/2024"], allowed_bad: 1)
+  expect found.outcomes[0] is :disputed
+}
+
+test "nothing is converted if nothing survives" {
+  found = dates(["25/04/2024", "04/25/2024", "05/05/2024"])
+  expect found.verdict() == :unexplained
+  expect found.outcomes.all(outcome => outcome is :bad)
+  expect found.values() fails :unexplained
+  expect dates([], candidates: []).values() fails :unexplained
+}
+
+test "an empty batch is settled" { expect dates([]).values().is_empty() }

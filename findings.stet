@@ -1,12 +1,38 @@
 // What was learned about a batch.
-import ./convention { Convention }
-import ./elimination { BadEntry, Rejection, eliminate, find_bad_entries }
+import ./convention { Convention, value_of }
+import ./conversion { Outcome, is_outcome_of, outcome_of }
+import ./elimination { BadEntry, Rejection, are_bad, bad_count, eliminate, find_bad_entries }
 
 pub type Findings<C: Convention> {
   pub readonly batch: List<Text>,
   pub readonly allowed_bad: Size,
   pub readonly survivors: List<C>,
   pub readonly rejected: List<Rejection<C>>,
+  pub readonly outcomes: List<Outcome<C.Value>>,  // There's one for each entry of the batch.
+}
+  claim @outcomes.size == @batch.size
+  claim every index, entry in @batch { is_outcome_of(@outcomes[index], entry, @survivors) }
+  claim every each in @rejected {
+    each.ruled_out_by.size == @allowed_bad + 1
+      and are_bad(each.ruled_out_by, each.convention, @batch)
+  }
+
+pub type Verdict =
+  // The survivors agree on every entry. There may be several, if nothing tells them apart.
+  | settled
+  | ambiguous    // The survivors disagree on some entries.
+  | unexplained  // No candidate survived.
+
+// Why a batch couldn't be converted as a whole.
+pub type Unsettled = ambiguous | unexplained
+
+Unsettled is Shown {
+  fn text(self) -> LogLine {
+    match self {
+      :ambiguous => "the conventions that explain the batch disagree on some of its entries"
+      :unexplained => "no convention explains the batch"
+    }
+  }
 }
 
 pub fn examine<C: Convention>(
@@ -14,11 +40,51 @@ pub fn examine<C: Convention>(
   allowed_bad: Size,
   candidates: [C],
 ) -> Findings<C> {
+  claim result.batch == old batch and result.allowed_bad == allowed_bad
+  claim result.survivors == candidates.filter(each => bad_count(each, result.batch) <= allowed_bad)
+  claim result.rejected.map(each => each.convention)
+    == candidates.filter(each => bad_count(each, result.batch) > allowed_bad)
+
   (survivors, rejected) = eliminate(batch, candidates, allowed_bad)
-  Findings { batch, allowed_bad, survivors, rejected }
+  outcomes = batch.map(entry => outcome_of(entry, survivors))
+  Findings { batch, allowed_bad, survivors, rejected, outcomes }
+}
+
+pub fn Findings.verdict(self) -> Verdict {
+  if @survivors.is_empty() {
+    :unexplained
+  } else if @outcomes.any(outcome => outcome is :disputed) {
+    :ambiguous
+  } else {
+    :settled
+  }
+}
+
+// Returns a value for each entry, or fails unless the batch is settled. There's a none for each
+// blank entry, and for each of the bad entries that were allowed.
+pub fn Findings.values(self) -> List<C.Value?> fails Unsettled {
+  claim succeeds
+    == (@survivors.size > 0 and every entry in @batch {
+      every each in @survivors { value_of(each, entry) == value_of(@survivors[0], entry) }
+    })
+
+  claim if succeeds {
+    result.size == @batch.size and every each in @survivors {
+      every index, entry in @batch { result[index] == value_of(each, entry) }
+    }
+  }
+
+  match @verdict() {
+    :settled =>
+      @outcomes.map(outcome => if outcome is :converted(value) { some(value) } else { none })
+    :ambiguous => fail Unsettled.ambiguous
+    :unexplained => fail Unsettled.unexplained
+  }
 }
 
 // Returns all of the entries that a convention can't read, whether or not it survived.
 pub fn Findings.bad_entries(self, convention: C) -> List<BadEntry> {
+  claim result.size == bad_count(convention, @batch) and are_bad(result, convention, @batch)
+
   find_bad_entries(convention, @batch, @batch.size)
 }
