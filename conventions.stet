@@ -6,6 +6,7 @@ pub module
 import ./convention
 import ./conversion
 import ./date_conventions
+import ./disputes
 import ./elimination
 import ./findings
 
@@ -23,6 +24,7 @@ pub type Findings<C: convention.Convention> = findings.Findings<C>
 pub type Verdict = findings.Verdict
 pub type Unsettled = findings.Unsettled
 pub type Outcome<Value> = conversion.Outcome<Value>
+pub type Reading<C: convention.Convention> = disputes.Reading<C>
 pub type Rejection<C: convention.Convention> = elimination.Rejection<C>
 pub type BadEntry = elimination.BadEntry
 

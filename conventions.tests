@@ -82,3 +82,39 @@ test "nothing is converted if nothing survives" {
 }
 
 test "an empty batch is settled" { expect dates([]).values().is_empty() }
+
+test "a disputed entry is shown with each reading, and the conventions behind it" {
+  found = dates(["05/05/05", "03/03/04"])
+  expect found.disputed() == [1]
+  readings = found.readings(1)
+  expect shown(readings.map(each => each.value)) == ["3 March '04", "4 March '03"]
+  expect names(readings[0].conventions) == ["DD/MM/YY", "MM/DD/YY"]
+  expect names(readings[1].conventions) == ["YY/MM/DD"]
+}
+
+test "one reading of an entry can be that it's bad" {
+  found = dates(["25/04/2024", "05/05/2024"], allowed_bad: 1)
+  expect shown(found.readings(0).map(each => each.value)) == ["25 April 2024", "-"]
+}
+
+test "one example stands for all the entries that split the survivors the same way" {
+  found = dates(["05/05/2024", "03/04/2024", "06/07/2024", "01/02/2024"])
+  expect found.disputed() == [1, 2, 3]
+  expect found.examples() == [1]
+}
+
+test "there are two examples if one isn't enough, and only then" {
+  expect dates(["03/03/04", "03/04/03"]).examples() == [0, 1]
+  expect dates(["03/03/04", "03/04/05"]).examples() == [1]
+}
+
+test "there are no examples unless the batch is ambiguous" {
+  expect dates([each("05/05/2024", "25/04/2024", "soon", "")]).examples().is_empty()
+}
+
+test "choosing a reading of the example settles the batch" {
+  found = dates(["03/04/2024", "06/07/2024"])
+  march = found.readings(found.examples()[0])[1]
+  settled = dates(found.batch, candidates: march.conventions)
+  expect shown(settled.values()) == ["4 March 2024", "7 June 2024"]
+}

@@ -1,6 +1,7 @@
 // What was learned about a batch.
 import ./convention { Convention, value_of }
 import ./conversion { Outcome, is_outcome_of, outcome_of }
+import ./disputes { Reading, agree_on, pick_examples, readings_of }
 import ./elimination { BadEntry, Rejection, are_bad, bad_count, eliminate, find_bad_entries }
 
 pub type Findings<C: Convention> {
@@ -80,6 +81,43 @@ pub fn Findings.values(self) -> List<C.Value?> fails Unsettled {
     :ambiguous => fail Unsettled.ambiguous
     :unexplained => fail Unsettled.unexplained
   }
+}
+
+// Returns the index of each entry on which the survivors disagree.
+pub fn Findings.disputed(self) -> List<Size> {
+  claim every index in result { index < @batch.size and @outcomes[index] is :disputed }
+  claim every index, outcome in @outcomes {
+    if outcome is :disputed { result.has(index) }
+  }
+
+  var indexes = List<Size>()
+  for index, outcome in @outcomes {
+    if outcome is :disputed { indexes.push(index) }
+  }
+
+  indexes
+}
+
+// Returns the indexes of a few disputed entries. Knowing what these mean would settle the batch.
+pub fn Findings.examples(self) -> List<Size> {
+  claim every index in result { index < @batch.size and @outcomes[index] is :disputed }
+  claim every a in @survivors {
+    every b in @survivors {
+      if agree_on(a, b, @batch, result) {
+        every entry in @batch { value_of(a, entry) == value_of(b, entry) }
+      }
+    }
+  }
+
+  pick_examples(@disputed(), @batch, @survivors)
+}
+
+// Returns each way that the survivors read an entry. Once you know which is right, examine the
+// batch again with that reading's conventions as the candidates.
+pub fn Findings.readings(self, index: Size) -> List<Reading<C>> {
+  require index < @batch.size
+
+  readings_of(@batch[index], @survivors)
 }
 
 // Returns all of the entries that a convention can't read, whether or not it survived.

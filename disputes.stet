@@ -1,0 +1,103 @@
+// Shows how the survivors disagree, and picks the entries that would settle it.
+import ./convention { Convention, value_of }
+
+// One way to read an entry, and the conventions that read it so. They can't read it if the value
+// is none.
+pub data Reading<C: Convention> { value: C.Value?, conventions: List<C> }
+
+pub fn readings_of<C: Convention>(entry: Str, survivors: [C]) -> List<Reading<C>> {
+  claim every reading in result {
+    reading.conventions == survivors.filter(each => value_of(each, entry) == reading.value)
+  }
+
+  claim every each in survivors {
+    any reading in result { reading.value == value_of(each, entry) }
+  }
+
+  var values = List<C.Value?>()
+  for each in survivors { values.push_unique(value_of(each, entry)) }
+  values.map(value => Reading {
+    value,
+    conventions: survivors.filter(each => value_of(each, entry) == value),
+  })
+}
+
+pub spec fn agree_on<C: Convention>(a: C, b: C, batch: [Text], indexes: [Size]) -> Bool {
+  every index in indexes {
+    index < batch.size and value_of(a, batch[index]) == value_of(b, batch[index])
+  }
+}
+
+// Says that knowing what the examples mean leaves no disagreement on the disputed entries.
+pub spec fn would_settle<C: Convention>(
+  examples: [Size],
+  disputed: [Size],
+  batch: [Text],
+  survivors: [C],
+) -> Bool {
+  every a in survivors {
+    every b in survivors {
+      if agree_on(a, b, batch, examples) { agree_on(a, b, batch, disputed) }
+    }
+  }
+}
+
+// Picks a few of the disputed entries that between them tell apart all the survivors that disagree.
+pub fn pick_examples<C: Convention>(disputed: [Size], batch: [Text], survivors: [C]) -> List<Size> {
+  require every index in disputed { index < batch.size }
+  claim every index in result { disputed.has(index) }
+  claim would_settle(result, disputed, batch, survivors)
+
+  // A later pick can make an earlier one needless, which a second pass from the other end drops.
+  first_picks = telling_entries(disputed, batch, survivors)
+  telling_entries(first_picks.reversed(), batch, survivors).reversed()
+}
+
+// Keeps each entry that tells apart two survivors which no entry before it did.
+fn telling_entries<C: Convention>(indexes: [Size], batch: [Text], survivors: [C]) -> List<Size> {
+  require every index in indexes { index < batch.size }
+  claim every index in result { indexes.has(index) }
+  claim would_settle(result, indexes, batch, survivors)
+
+  // Each survivor's twin is the first survivor that has read all of the kept entries as it did.
+  var kept = List<Size>(), twins = List.filled(survivors.size, Size(0))
+  for at, index in indexes {
+    invariant every each in kept { indexes.has(each) }
+    invariant twins.size == survivors.size and every twin in twins { twin < survivors.size }
+    invariant every a in 0..survivors.size {
+      agree_on(survivors[a], survivors[twins[a]], batch, indexes[..at])
+    }
+
+    invariant every a in 0..survivors.size {
+      every b in 0..survivors.size {
+        if agree_on(survivors[a], survivors[b], batch, kept) { twins[a] == twins[b] }
+      }
+    }
+
+    values = survivors.map(each => value_of(each, batch[index]))
+    new_twins = List.filled_by(twins.size, a => first_twin(a, twins, values))
+    if new_twins != twins {
+      kept.push(index)
+      twins = new_twins
+    }
+  }
+
+  kept
+}
+
+// Returns the first survivor that has the same twin as this one, and the same value.
+fn first_twin<Value: Equal>(survivor: Size, twins: [Size], values: [Value]) -> Size {
+  require survivor < twins.size and twins.size == values.size
+  claim result <= survivor
+    and twins[result] == twins[survivor]
+    and values[result] == values[survivor]
+  claim every other in 0..result {
+    twins[other] != twins[survivor] or values[other] != values[survivor]
+  }
+
+  for other in 0..survivor {
+    if twins[other] == twins[survivor] and values[other] == values[survivor] { return other }
+  }
+
+  survivor
+}
