@@ -9,10 +9,11 @@ pub trait Convention: Owned + Copy + Equal + Shown {
 }
 
 // Why a convention can't read an entry.
-pub table Flaw  | reason: Str {
-  wrong_shape   | "doesn't have that form"
-  no_such_month | "would have a month that doesn't exist"
-  no_such_day   | "would have a day that its month doesn't have"
+pub table Flaw       | reason: Str {
+  wrong_shape        | "doesn't have that form"
+  no_such_month      | "would have a month that doesn't exist"
+  no_such_day        | "would have a day that its month doesn't have"
+  misplaced_grouping | "would have a grouping mark out of place"
 }
 
 Flaw is Shown {

@@ -9,6 +9,7 @@ import ./date_conventions
 import ./disputes
 import ./elimination
 import ./findings
+import ./number_conventions
 
 pub type ShortYear = date_conventions.ShortYear
 
@@ -19,6 +20,11 @@ pub type DateField = date_conventions.DateField
 pub type Separator = date_conventions.Separator
 pub type DateValue = date_conventions.DateValue
 pub type Year = date_conventions.Year
+
+pub type NumberConvention = number_conventions.NumberConvention
+pub type DecimalMark = number_conventions.DecimalMark
+pub type Grouping = number_conventions.Grouping
+pub type NegativeStyle = number_conventions.NegativeStyle
 
 pub type Findings<C: convention.Convention> = findings.Findings<C>
 pub type Verdict = findings.Verdict
@@ -35,5 +41,14 @@ pub fn dates(
   allowed_bad: Size = 0,
   candidates: [DateConvention] = DateConvention.usual(),
 ) -> Findings<DateConvention> {
+  findings.examine(batch, allowed_bad, candidates)
+}
+
+// The same for numbers. Their values are exact, and are of type `decimal.Unbounded`.
+pub fn numbers(
+  take batch: List<Text>,
+  allowed_bad: Size = 0,
+  candidates: [NumberConvention] = NumberConvention.usual(),
+) -> Findings<NumberConvention> {
   findings.examine(batch, allowed_bad, candidates)
 }

@@ -118,3 +118,28 @@ test "choosing a reading of the example settles the batch" {
   settled = dates(found.batch, candidates: march.conventions)
   expect shown(settled.values()) == ["4 March 2024", "7 June 2024"]
 }
+
+test "1,250 could be large or small" {
+  found = numbers(["1,250", "7"])
+  expect found.examples() == [0]
+  expect shown(found.readings(0).map(each => each.value)) == ["1250", "1.25"]
+  expect found.outcomes[1] is :converted(number) and number.int() == 7
+}
+
+test "another entry can say which it is" {
+  expect shown(numbers(["1,250", "3.5"]).values()) == ["1250", "3.5"]
+  expect shown(numbers(["1,250", "1,000,000"]).values()) == ["1250", "1000000"]
+  expect shown(numbers(["1,250", "3,5"]).values()) == ["1.25", "3.5"]
+  expect shown(numbers(["1,250", "0,750"]).values()) == ["1.25", "0.75"]
+  expect shown(numbers(["1,250", "(2.000,00)"]).values()) == ["1.25", "-2000"]
+}
+
+test "an entry with no grouping marks doesn't make 1,250 small" {
+  expect numbers(["1,250", "1250"]).verdict() == :ambiguous
+}
+
+test "a batch has one negative style" {
+  expect numbers(["-5", "(6)"]).verdict() == :unexplained
+  expect shown(numbers(["5-", "6-", "7-", "(8)"], allowed_bad: 1).values())
+    == ["-5", "-6", "-7", "-"]
+}

@@ -1,0 +1,130 @@
+// The ways to write a number.
+import decimal { Unbounded }
+import unicode
+import ./convention { Convention, Flaw }
+
+pub table DecimalMark | mark: Str {
+  point               | "."
+  comma               | ","
+}
+
+// The last group has three digits, and those before it have `group_size`.
+pub table Grouping | pattern: Str | group_size: Size {
+  ungrouped        | "####"       | 3
+  comma            | "#,###"      | 3
+  point            | "#.###"      | 3
+  space            | "# ###"      | 3
+  apostrophe       | "#'###"      | 3
+  indian           | "#,##,###"   | 2
+}
+
+pub table NegativeStyle | before: Str | after: Str {
+  leading_minus         | "-"         | ""
+  trailing_minus        | ""          | "-"
+  parentheses           | "("         | ")"
+}
+
+// Typeset text has no-break and thin spaces, curly apostrophes and a true minus sign.
+table Grouping.is_mark(self, c: Char) -> Bool {
+  :comma or :indian | ','                => true
+  :point            | '.'                => true
+  :space            | ' ' or '\u{a0}' or '\u{2009}' or '\u{202f}' => true
+  :apostrophe       | '\'' or '\u{2019}' => true
+  _                 | _                  => false
+}
+
+const true_minus = "\u{2212}"
+
+// One way to write a number, such as -#,###.## or (#.###,##).
+pub data NumberConvention { decimal_mark: DecimalMark, grouping: Grouping, negative: NegativeStyle }
+  where marks_differ(decimal_mark, grouping)
+
+table marks_differ(decimal_mark: DecimalMark, grouping: Grouping) -> Bool {
+  :point | :point            => false
+  :comma | :comma or :indian => false
+  _      | _                 => true
+}
+
+NumberConvention is Shown {
+  fn text(self) -> Text {
+    "{@negative.before}{@grouping.pattern}{@decimal_mark.mark}##{@negative.after}"
+  }
+}
+
+// Reads a pattern as a convention prints it.
+pub NumberConvention is FromText {
+  fn read(text: Str) -> NumberConvention? {
+    try NumberConvention.usual().first_where(each => "{each}" == text)
+  }
+}
+
+// The candidates that are tried unless the caller gives others, which are all that there are.
+pub fn NumberConvention.usual() -> List<NumberConvention> {
+  var all = List<NumberConvention>()
+  for decimal_mark in DecimalMark.all {
+    for grouping in Grouping.all {
+      if not marks_differ(decimal_mark, grouping) { continue }
+      for negative in NegativeStyle.all {
+        all.push(NumberConvention { decimal_mark, grouping, negative })
+      }
+    }
+  }
+
+  all
+}
+
+pub NumberConvention is Convention {
+  Value = Unbounded
+
+  fn parse(self, text: Str) -> Unbounded fails Flaw {
+    (sign, unsigned) = split_sign(text, @negative)
+    (whole, after_mark) = unicode.trim(unsigned).cut_text(@decimal_mark.mark)
+    fraction = after_mark else ""
+    if whole.is_empty() and fraction.is_empty() { fail Flaw.wrong_shape }
+    if not fraction.bytes.all(byte => byte.is_digit()) { fail Flaw.wrong_shape }
+
+    var plain: Text = sign
+    add_whole_digits(edit plain, whole, @grouping)
+    plain.push('.')
+    plain.add(fraction)
+    Unbounded.read(plain) else panic("only a sign, digits and a point are left")
+  }
+}
+
+// Returns "-" or "", and the text without its sign. A sign of another style stays in the text.
+fn split_sign(text: Str, style: NegativeStyle) -> (Str, Str) {
+  negated = match style {
+    :leading_minus => text.strip_prefix("-") else text.strip_prefix(true_minus)
+    :trailing_minus => text.strip_suffix("-") else text.strip_suffix(true_minus)
+    :parentheses => text.strip_prefix("(")?.strip_suffix(")")
+  }
+
+  if negated is some(rest) { return ("-", rest) }
+  if style is :trailing_minus and text.strip_suffix("+") is some(rest) { return ("", rest) }
+  ("", text.trim_prefix("+"))
+}
+
+// Copies the digits before the decimal mark, and checks how they're grouped. A number may leave out
+// all of its grouping marks. Otherwise a stray 1250 would prove that 1,250 is one and a quarter.
+fn add_whole_digits(edit plain: Text, whole: Str, grouping: Grouping) fails Flaw {
+  var is_grouped = false, run = 0
+  for c in whole.chars {
+    if c is '0'..='9' {
+      plain.push_char(c)
+      run += 1
+    } else if grouping.is_mark(c) {
+      shortest = if is_grouped { grouping.group_size } else { 1 }
+      if run < shortest or run > grouping.group_size { fail Flaw.misplaced_grouping }
+      is_grouped = true
+      run = 0
+    } else {
+      fail Flaw.wrong_shape
+    }
+  }
+
+  if not is_grouped { return }
+
+  // Nobody writes 250 as 0,250, though a fixed-width report may write it as 000,250.
+  starts_with_lone_zero = whole.starts_with("0") and not whole[1].is_digit()
+  if run != 3 or starts_with_lone_zero { fail Flaw.misplaced_grouping }
+}

@@ -1,0 +1,115 @@
+import ./convention { Convention }
+
+fn pattern(text: Str) -> NumberConvention {
+  NumberConvention.read(text) else panic("a valid pattern")
+}
+
+fn number(convention: Str, text: Str) -> Text { "{pattern(convention).parse(text)}" }
+
+test "the marks decide the number" {
+  expect number("-#,###.##", "1,250") == "1250"
+  expect number("-#.###,##", "1,250") == "1.25"
+  expect number("-#.###,##", "1.234.567,89") == "1234567.89"
+  expect number("-#,##,###.##", "12,34,567.89") == "1234567.89"
+  expect number("-# ###,##", each("1 234,5", "1\u{a0}234,5", "1\u{2009}234,5", "1\u{202f}234,5"))
+    == "1234.5"
+  expect number("-#'###.##", each("1'234.5", "1\u{2019}234.5")) == "1234.5"
+}
+
+test "each negative style reads its own sign, and no other" {
+  expect number("-####.##", each("-5", "\u{2212}5", "- 5")) == "-5"
+  expect number("####.##-", each("5-", "5\u{2212}", "5 -")) == "-5"
+  expect number("(####.##)", each("(5)", "( 5 )")) == "-5"
+  expect number("-####.##", each("5-", "(5)", "--5", "-+5", "+-5", "5+")) fails :wrong_shape
+  expect number("####.##-", each("-5", "(5)", "-5-", "+5-", "+5+")) fails :wrong_shape
+  expect number("(####.##)", each("-5", "5-", "(5", "5)", "(-5)", "((5))")) fails :wrong_shape
+}
+
+test "a plus sign changes nothing" {
+  expect number(each("-####.##", "####.##-", "(####.##)"), "+5") == "5"
+  expect number("####.##-", "5+") == "5"
+}
+
+test "grouping marks are all there or all left out" {
+  expect number("-#,###.##", "1234567") == "1234567"
+  text = each("1,25", "1,2500", "1234,567", "1,234567", ",250", "1,", "1,,250", "12,34,567", "1,.5")
+  expect number("-#,###.##", text) fails :misplaced_grouping
+  expect number("-#,##,###.##", each("123,456", "1,234,567", "1,23")) fails :misplaced_grouping
+  expect number("-####.##", "1,250") fails :wrong_shape
+}
+
+test "a first group can be padded with zeros, but can't be just one" {
+  expect number("-#,###.##", "000,250") == "250"
+  expect number("-#,###.##", each("0,250", "-0,250")) fails :misplaced_grouping
+}
+
+test "either side of the decimal mark can be empty, but not both" {
+  expect number("-####.##", ".5") == "0.5" and number("-####.##", "-5.") == "-5"
+  expect number("-####.##", each("", ".", "-", "-.", "+")) fails :wrong_shape
+}
+
+test "what isn't a plain number is refused" {
+  text = each("1.2.3", "1.234,567", "1e3", "1.5e3", "$5", "5%", "NaN", "0x10", "٥")
+  expect number("-#,###.##", text) fails :wrong_shape
+}
+
+test "equal numbers are the same value, however they're padded" {
+  convention = pattern("-####.##")
+  expect convention.parse("01.50") == convention.parse("1.5")
+  expect convention.parse("-0.00") == convention.parse("0")
+}
+
+test "no digit is lost from a long number" {
+  expect number("-#,###.##", "-123,456,789,012,345,678,901,234,567,890.000000000000000000001")
+    == "-123456789012345678901234567890.000000000000000000001"
+}
+
+test "every convention is read back from its pattern" {
+  expect NumberConvention.usual().size == 27
+  for convention in NumberConvention.usual() { expect pattern("{convention}") == convention }
+  expect NumberConvention.read("-#,###,##") is none
+}
+
+fn grouped(digits: Str, grouping: Grouping) -> Text {
+  mark = match grouping {
+    :ungrouped => ""
+    :comma | :indian => ","
+    :point => "."
+    :space => " "
+    :apostrophe => "'"
+  }
+
+  var text = ""
+  for at, digit in digits.char_list() {
+    left = digits.size - at
+    starts_group = if grouping is :indian { left >= 3 and left % 2 == 1 } else { left % 3 == 0 }
+    text.add(if at > 0 and starts_group { "{mark}{digit}" } else { "{digit}" })
+  }
+
+  text
+}
+
+test "a number that's written in a convention is read back" (
+  whole: u64,
+  fraction: u32?,
+  is_negative: Bool,
+) {
+  digits = if fraction is some(n) { n.zero_pad(3) } else { "" }
+  expected = Unbounded.read("{if is_negative { "-" } else { "" }}{whole}.{digits}0")
+  for convention in NumberConvention.usual() {
+    var text = grouped("{whole}", convention.grouping)
+    if fraction is not none {
+      text.add("{if convention.decimal_mark is :point { "." } else { "," }}{digits}")
+    }
+
+    if is_negative {
+      text = match convention.negative {
+        :leading_minus => "-{text}"
+        :trailing_minus => "{text}-"
+        :parentheses => "({text})"
+      }
+    }
+
+    expect convention.parse(text) == expected
+  }
+}
