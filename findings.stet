@@ -1,4 +1,7 @@
 // What was learned about a batch.
+
+part report
+
 import ./convention { Convention, value_of }
 import ./conversion { Outcome, is_outcome_of, outcome_of }
 import ./disputes { Reading, agree_on, pick_examples, readings_of }
@@ -98,6 +101,16 @@ pub fn Findings.disputed(self) -> List<Size> {
   indexes
 }
 
+// Returns the index of each entry that isn't blank, and that no survivor can read.
+pub fn Findings.bad(self) -> List<Size> {
+  var indexes = List<Size>()
+  for index, outcome in @outcomes {
+    if outcome is :bad { indexes.push(index) }
+  }
+
+  indexes
+}
+
 // Returns the indexes of a few disputed entries. Knowing what these mean would settle the batch.
 pub fn Findings.examples(self) -> List<Size> {
   claim every index in result { index < @batch.size and @outcomes[index] is :disputed }
@@ -125,4 +138,10 @@ pub fn Findings.bad_entries(self, convention: C) -> List<BadEntry> {
   claim result.size == bad_count(convention, @batch) and are_bad(result, convention, @batch)
 
   find_bad_entries(convention, @batch, @batch.size)
+}
+
+// Returns the first of the rejected conventions that have the fewest bad entries. When nothing
+// survives, its bad entries are the ones to look at.
+pub fn Findings.closest(self) -> C? {
+  @rejected.min_by(each => @bad_entries(each.convention).size)?.convention
 }
