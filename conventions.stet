@@ -11,8 +11,7 @@ import ./elimination
 import ./findings
 import ./number_conventions
 
-pub type ShortYear = date_conventions.ShortYear
-
+pub trait Convention = convention.Convention
 pub type Flaw = convention.Flaw
 
 pub type DateConvention = date_conventions.DateConvention
@@ -20,18 +19,19 @@ pub type DateField = date_conventions.DateField
 pub type Separator = date_conventions.Separator
 pub type DateValue = date_conventions.DateValue
 pub type Year = date_conventions.Year
+pub type ShortYear = date_conventions.ShortYear
 
 pub type NumberConvention = number_conventions.NumberConvention
 pub type DecimalMark = number_conventions.DecimalMark
 pub type Grouping = number_conventions.Grouping
 pub type NegativeStyle = number_conventions.NegativeStyle
 
-pub type Findings<C: convention.Convention> = findings.Findings<C>
+pub type Findings<C: Convention> = findings.Findings<C>
 pub type Verdict = findings.Verdict
 pub type Unsettled = findings.Unsettled
 pub type Outcome<Value> = conversion.Outcome<Value>
-pub type Reading<C: convention.Convention> = disputes.Reading<C>
-pub type Rejection<C: convention.Convention> = elimination.Rejection<C>
+pub type Reading<C: Convention> = disputes.Reading<C>
+pub type Rejection<C: Convention> = elimination.Rejection<C>
 pub type BadEntry = elimination.BadEntry
 
 // Works out how a batch writes its dates. A candidate survives if it can read all but `allowed_bad`
@@ -41,6 +41,8 @@ pub fn dates(
   allowed_bad: Size = 0,
   candidates: [DateConvention] = DateConvention.usual(),
 ) -> Findings<DateConvention> {
+  claim findings.follows_from(result, old batch, allowed_bad, candidates)
+
   findings.examine(batch, allowed_bad, candidates)
 }
 
@@ -50,5 +52,7 @@ pub fn numbers(
   allowed_bad: Size = 0,
   candidates: [NumberConvention] = NumberConvention.usual(),
 ) -> Findings<NumberConvention> {
+  claim findings.follows_from(result, old batch, allowed_bad, candidates)
+
   findings.examine(batch, allowed_bad, candidates)
 }

@@ -39,15 +39,26 @@ Unsettled is Shown {
   }
 }
 
+// Says that the findings are about this batch, and that the allowance alone decided each candidate.
+pub spec fn follows_from<C: Convention>(
+  found: Findings<C>,
+  batch: [Text],
+  allowed_bad: Int,
+  candidates: [C],
+) -> Bool {
+  found.batch == batch
+    and found.allowed_bad == allowed_bad
+    and found.survivors == candidates.filter(each => bad_count(each, batch) <= allowed_bad)
+    and found.rejected.map(each => each.convention)
+      == candidates.filter(each => bad_count(each, batch) > allowed_bad)
+}
+
 pub fn examine<C: Convention>(
   take batch: List<Text>,
   allowed_bad: Size,
   candidates: [C],
 ) -> Findings<C> {
-  claim result.batch == old batch and result.allowed_bad == allowed_bad
-  claim result.survivors == candidates.filter(each => bad_count(each, result.batch) <= allowed_bad)
-  claim result.rejected.map(each => each.convention)
-    == candidates.filter(each => bad_count(each, result.batch) > allowed_bad)
+  claim follows_from(result, old batch, allowed_bad, candidates)
 
   (survivors, rejected) = eliminate(batch, candidates, allowed_bad)
   outcomes = batch.map(entry => outcome_of(entry, survivors))
@@ -55,6 +66,11 @@ pub fn examine<C: Convention>(
 }
 
 pub fn Findings.verdict(self) -> Verdict {
+  claim (result == :unexplained) == (@survivors.size == 0)
+  claim (result == :ambiguous) == any entry in @batch {
+    any each in @survivors { value_of(each, entry) != value_of(@survivors[0], entry) }
+  }
+
   if @survivors.is_empty() {
     :unexplained
   } else if @outcomes.any(outcome => outcome is :disputed) {

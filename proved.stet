@@ -1,0 +1,48 @@
+// The harm that must never happen, stated for the two calls that users make. This file is only here
+// for its proofs.
+import ./convention { flaw_in, value_of }
+import ./conventions { DateConvention, NumberConvention, Outcome, dates, numbers }
+
+// Says that an outcome doesn't contradict what its entry really means.
+spec fn is_faithful<Value: Equal>(outcome: Outcome<Value>, truth: Value?) -> Bool {
+  match outcome {
+    :converted(value) => truth == value
+    :bad | :blank => truth is none
+    :disputed => true
+  }
+}
+
+// If a batch was written in `real`, with no more bad entries than were allowed, then no date is
+// converted wrongly, and no good one is called bad. The other candidates can be anything.
+pub proof fn no_date_is_wrong(
+  batch: List<Text>,
+  allowed_bad: Size,
+  candidates: [DateConvention],
+  real: DateConvention,
+) {
+  require candidates.has(real)
+  require batch.count(entry => flaw_in(real, entry) is not none) <= allowed_bad
+
+  claim if dates(batch, allowed_bad, candidates) returns found {
+    every index, outcome in found.outcomes {
+      if value_of(real, batch[index]) returns truth { is_faithful(outcome, truth) }
+    }
+  }
+}
+
+// The same for numbers.
+pub proof fn no_number_is_wrong(
+  batch: List<Text>,
+  allowed_bad: Size,
+  candidates: [NumberConvention],
+  real: NumberConvention,
+) {
+  require candidates.has(real)
+  require batch.count(entry => flaw_in(real, entry) is not none) <= allowed_bad
+
+  claim if numbers(batch, allowed_bad, candidates) returns found {
+    every index, outcome in found.outcomes {
+      if value_of(real, batch[index]) returns truth { is_faithful(outcome, truth) }
+    }
+  }
+}
