@@ -108,3 +108,15 @@ test "a date that's written in a convention is read back" (written: time.Date, i
       }
   }
 }
+
+test "exactly the days of the calendar are read" {
+  (year, february) = each((1900, 28), (2000, 29), (2023, 28), (2024, 29))
+  lengths = [0, 31, february, 31, 30, 31, 30, 31, 31, 30, 31, 30, 31, 0]
+  convention = pattern("MM/DD/YYYY")
+  for month, length in lengths {
+    for day in 0..=99 {
+      actual: DateValue? = convention.parse("{month}/{day}/{year}") catch _ { none }
+      expect (actual is not none) == (1 <= day <= length)
+    }
+  }
+}

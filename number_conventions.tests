@@ -113,3 +113,29 @@ test "a number that's written in a convention is read back" (
     expect convention.parse(text) == expected
   }
 }
+
+// A plain model for text with no sign: the whole part is as a writer would have written its digits.
+fn model(text: Str, grouping: Grouping, decimal_mark: u8, grouping_mark: Str) -> Unbounded? {
+  parts = text.split_text("{Char(decimal_mark)}")
+  if parts.size > 2 { return none }
+  whole = parts[0].replace(grouping_mark, "")
+  fraction = parts.get(1) else ""
+  digits = whole + fraction
+  if digits.is_empty() or digits.contains(",") or digits.contains(".") { return none }
+  if parts[0] != whole and parts[0] != grouped(whole, grouping) { return none }
+  if parts[0].starts_with("0{grouping_mark}") { return none }
+  Unbounded.read("0{whole}.{fraction}0")
+}
+
+test "every short text of digits and marks is read as the model reads it" {
+  (name, decimal_mark, grouping_mark) =
+    each(("-#,###.##", u8('.'), ","), ("-#.###,##", u8(','), "."), ("-#,##,###.##", u8('.'), ","))
+  convention = pattern(name)
+  for size in 1..=8 {
+    for code in 0..Int(4).pow(size) {
+      text = code.to_radix(4, size).replace("2", ",").replace("3", ".")
+      actual: Unbounded? = convention.parse(text) catch _ { none }
+      expect (text, actual) == (text, model(text, convention.grouping, decimal_mark, grouping_mark))
+    }
+  }
+}
