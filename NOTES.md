@@ -13,3 +13,16 @@
 4. Each rejected convention comes with entries that it really can't read, and enough of them to rule it out.
 5. The examples are enough: once I know what they mean, no disagreement is left anywhere in the batch.
 6. Reading loses nothing and invents nothing. A number keeps every digit, a date is one that exists, and no century, year or day is guessed.
+
+## Other rules
+- The width of the year is part of a convention, so a batch can't mix 25/04/24 with 25/04/2024.
+- A day or a month may have one digit or two, unless the date has no separator.
+- 29 February is read if some year that fits is a leap year, so 29/02 and 29/02/00 are dates and 29/02/23 isn't.
+- Under a convention with grouping, a number has all of its grouping marks or none. So 1250 beside 1,250 settles nothing.
+- A first group can't be a lone zero, so 0,250 is a quarter. A padded one such as 000,250 can be grouped.
+- No-break and thin spaces count as a grouping space, ’ as an apostrophe, and − as a minus.
+- A leading plus is read under every negative style, and a trailing one only with a trailing minus. There may be space between a sign and its digits.
+- .5 and 5. are numbers. Numbers are compared by value, so 1.50 is 1.5 and -0 is 0.
+- An empty or all-blank batch is settled, and every candidate survives it.
+- When nothing survives, each entry that isn't blank has the outcome `:bad`.
+- The report escapes control characters in an entry.
