@@ -38,6 +38,32 @@ test "blank entries and the space around an entry rule nothing out" {
   expect dates([]).survivors == DateConvention.usual()
 }
 
+// A convention that's missing from the defaults can't dispute a wrong reading, so each is named.
+test "these are the default candidates for dates" {
+  orders = [
+    "DD/MM/YYYY", "MM/DD/YYYY", "YYYY/MM/DD", "DD/MM/YY", "MM/DD/YY", "YY/MM/DD", "DD/MM", "MM/DD",
+    "MM/YYYY", "YYYY/MM",
+  ]
+
+  expect names(dates([]).survivors)
+    == ["/", "-", ".", " ", ""].flat_map(mark => orders.map(order => order.replace("/", mark)))
+}
+
+test "these are the default candidates for numbers" {
+  unsigned = [
+    "####.##", "#,###.##", "# ###.##", "#'###.##", "#,##,###.##", "####,##", "#.###,##", "# ###,##",
+    "#'###,##",
+  ]
+
+  expect names(numbers([]).survivors)
+    == unsigned.flat_map(form => ["-{form}", "{form}-", "({form})"])
+}
+
+test "six digits could be a month and a year, in either order" {
+  expect names(dates(["012012"]).survivors) == ["MMDDYY", "MMYYYY", "YYYYMM"]
+  expect dates(["012012"]).outcomes == [:disputed]
+}
+
 test "the caller can choose the candidates" {
   found = dates(["2024-25-04"], candidates: [pattern("YYYY-MM-DD"), pattern("YYYY-DD-MM")])
   expect names(found.survivors) == ["YYYY-DD-MM"] and found.rejected.size == 1

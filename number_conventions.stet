@@ -60,6 +60,8 @@ pub NumberConvention is FromText {
 
 // The candidates that are tried unless the caller gives others, which are all that there are.
 pub fn NumberConvention.usual() -> List<NumberConvention> {
+  claim every each: NumberConvention { result.has(each) }
+
   var all = List<NumberConvention>()
   for decimal_mark in DecimalMark.all {
     for grouping in Grouping.all {
