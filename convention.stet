@@ -21,10 +21,17 @@ Flaw is Shown {
 }
 
 // A blank entry is a missing value, and says nothing about how the others are written.
-pub fn is_blank(entry: Str) -> Bool { unicode.trim(entry).is_empty() }
+pub fn is_blank(entry: Str) -> Bool {
+  claim result == every c in entry.chars { c.is_space() }
+
+  entry.chars.all(c => c.is_space())
+}
 
 // Returns none if the entry is blank, or if the convention can read it.
 pub fn flaw_in<C: Convention>(convention: C, entry: Str) -> Flaw? {
+  claim (result is none) == (is_blank(entry) or convention.parse(unicode.trim(entry)) succeeds)
+  claim if result is some(flaw) { convention.parse(unicode.trim(entry)) fails flaw }
+
   if is_blank(entry) { return none }
   _ = convention.parse(unicode.trim(entry)) catch flaw { return flaw }
   none
@@ -33,6 +40,7 @@ pub fn flaw_in<C: Convention>(convention: C, entry: Str) -> Flaw? {
 // Returns none if the entry is blank, or if the convention can't read it.
 pub fn value_of<C: Convention>(convention: C, entry: Str) -> C.Value? {
   claim (result is none) == (is_blank(entry) or flaw_in(convention, entry) is not none)
+  claim if result is some(value) { convention.parse(unicode.trim(entry)) == value }
 
   if is_blank(entry) { return none }
   convention.parse(unicode.trim(entry)) catch _ { none }

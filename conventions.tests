@@ -38,6 +38,21 @@ test "blank entries and the space around an entry rule nothing out" {
   expect dates([]).survivors == DateConvention.usual()
 }
 
+test "a placeholder for a missing value isn't blank, and counts against the allowance" {
+  placeholder =
+    each("-", " - ", "--", "\u{2014}", ".", "?", "n/a", "NULL", "\"\"", "\0", "\u{feff}")
+  expect dates(["25/04/2024", placeholder]).verdict() == :unexplained
+  expect dates(["25/04/2024", placeholder], allowed_bad: 1).outcomes[1] is :bad
+  expect numbers(["5", placeholder]).verdict() == :unexplained
+  expect numbers(["5", placeholder], allowed_bad: 1).outcomes[1] is :bad
+}
+
+test "any whitespace around an entry is ignored" {
+  space = each(" ", "\t", "\r\n", "\u{a0}", "\u{3000}")
+  expect shown(dates(["{space}25/04/2024{space}"]).values()) == ["25 April 2024"]
+  expect shown(numbers(["{space}(5){space}"]).values()) == ["-5"]
+}
+
 // A convention that's missing from the defaults can't dispute a wrong reading, so each is named.
 test "these are the default candidates for dates" {
   orders = [
