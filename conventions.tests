@@ -122,6 +122,15 @@ test "nothing is converted if nothing survives" {
   expect dates([], candidates: []).values() fails :unexplained
 }
 
+test "the closest convention has the fewest bad entries, and is the first of a tie" {
+  (day_first, month_first) = (pattern("DD/MM/YYYY"), pattern("MM/DD/YYYY"))
+  tied: List<Text> = ["25/04/2024", "04/25/2024"]
+  expect dates(tied, candidates: [day_first, month_first]).closest() == day_first
+  expect dates(tied, candidates: [month_first, day_first]).closest() == month_first
+  expect dates(tied + ["04/26/2024"]).closest() == month_first
+  expect dates([]).closest() is none
+}
+
 test "an empty batch is settled" { expect dates([]).values().is_empty() }
 
 test "a disputed entry is shown with each reading, and the conventions behind it" {

@@ -5,17 +5,41 @@ import ./convention { Convention, value_of }
 // is none.
 pub data Reading<C: Convention> { value: C.Value?, conventions: List<C> }
 
-pub fn readings_of<C: Convention>(entry: Str, survivors: [C]) -> List<Reading<C>> {
-  claim every reading in result {
+// Says that each way that the survivors read the entry is listed once, with all that read it so.
+pub spec fn are_readings_of<C: Convention>(
+  readings: [Reading<C>],
+  entry: Str,
+  survivors: [C],
+) -> Bool {
+  (every reading in readings {
     reading.conventions == survivors.filter(each => value_of(each, entry) == reading.value)
-  }
+      and reading.conventions.size > 0
+  })
+    and (every each in survivors {
+      any reading in readings { reading.value == value_of(each, entry) }
+    })
+    and (every at, reading in readings {
+      every earlier in 0..at { readings[earlier].value != reading.value }
+    })
+}
 
-  claim every each in survivors {
-    any reading in result { reading.value == value_of(each, entry) }
-  }
+pub fn readings_of<C: Convention>(entry: Str, survivors: [C]) -> List<Reading<C>> {
+  claim are_readings_of(result, entry, survivors)
 
   var values = List<C.Value?>()
-  for each in survivors { values.push_unique(value_of(each, entry)) }
+  for at, each in survivors {
+    invariant every value in values {
+      any done in survivors { value_of(done, entry) == value }
+    }
+
+    invariant every done in survivors[..at] { values.has(value_of(done, entry)) }
+    invariant every later in 0..values.size {
+      every earlier in 0..later { values[earlier] != values[later] }
+    }
+
+    values.push_unique(value_of(each, entry))
+  }
+
   values.map(value => Reading {
     value,
     conventions: survivors.filter(each => value_of(each, entry) == value),

@@ -18,6 +18,16 @@ pub spec fn are_bad<C: Convention>(entries: [BadEntry], convention: C, batch: [T
   }) and (every at in 1..entries.size { entries[at - 1].index < entries[at].index })
 }
 
+// Says the same, and that no bad entry comes before one of them without being listed too.
+pub spec fn are_first_bad<C: Convention>(
+  entries: [BadEntry],
+  convention: C,
+  batch: [Text],
+) -> Bool {
+  are_bad(entries, convention, batch)
+    and every at, bad in entries { bad_count(convention, batch[..bad.index]) == at }
+}
+
 // Returns the entries that a convention can't read, and stops at the first that's over the
 // allowance. So a candidate that's far off costs almost nothing.
 pub fn find_bad_entries<C: Convention>(
@@ -26,12 +36,12 @@ pub fn find_bad_entries<C: Convention>(
   allowed_bad: Size,
 ) -> List<BadEntry> {
   claim result.size == min(bad_count(convention, batch), allowed_bad + 1)
-  claim are_bad(result, convention, batch)
+  claim are_first_bad(result, convention, batch)
 
   var found = List<BadEntry>()
   for index, entry in batch {
     invariant found.size == bad_count(convention, batch[..index]) and found.size <= allowed_bad
-    invariant are_bad(found, convention, batch) and every bad in found { bad.index < index }
+    invariant are_first_bad(found, convention, batch) and every bad in found { bad.index < index }
 
     flaw = flaw_in(convention, entry) else continue
     found.push(BadEntry { index, flaw })
@@ -51,7 +61,8 @@ pub fn eliminate<C: Convention>(
   claim result.1.map(each => each.convention)
     == candidates.filter(each => bad_count(each, batch) > allowed_bad)
   claim every each in result.1 {
-    each.ruled_out_by.size == allowed_bad + 1 and are_bad(each.ruled_out_by, each.convention, batch)
+    each.ruled_out_by.size == allowed_bad + 1
+      and are_first_bad(each.ruled_out_by, each.convention, batch)
   }
 
   var survivors = List<C>(), rejected = List<Rejection<C>>()

@@ -4,8 +4,10 @@ part report
 
 import ./convention { Convention, value_of }
 import ./conversion { Outcome, is_outcome_of, outcome_of }
-import ./disputes { Reading, agree_on, pick_examples, readings_of }
-import ./elimination { BadEntry, Rejection, are_bad, bad_count, eliminate, find_bad_entries }
+import ./disputes { Reading, agree_on, are_readings_of, pick_examples, readings_of }
+import ./elimination {
+  BadEntry, Rejection, are_bad, are_first_bad, bad_count, eliminate, find_bad_entries,
+}
 
 pub type Findings<C: Convention> {
   pub readonly batch: List<Text>,
@@ -18,7 +20,7 @@ pub type Findings<C: Convention> {
   claim every index, entry in @batch { is_outcome_of(@outcomes[index], entry, @survivors) }
   claim every each in @rejected {
     each.ruled_out_by.size == @allowed_bad + 1
-      and are_bad(each.ruled_out_by, each.convention, @batch)
+      and are_first_bad(each.ruled_out_by, each.convention, @batch)
   }
 
 pub type Verdict =
@@ -104,10 +106,7 @@ pub fn Findings.values(self) -> List<C.Value?> fails Unsettled {
 
 // Returns the index of each entry on which the survivors disagree.
 pub fn Findings.disputed(self) -> List<Size> {
-  claim every index in result { index < @batch.size and @outcomes[index] is :disputed }
-  claim every index, outcome in @outcomes {
-    if outcome is :disputed { result.has(index) }
-  }
+  claim result == range_list(0, @batch.size).filter(index => @outcomes[index] is :disputed)
 
   var indexes = List<Size>()
   for index, outcome in @outcomes {
@@ -119,6 +118,8 @@ pub fn Findings.disputed(self) -> List<Size> {
 
 // Returns the index of each entry that isn't blank, and that no survivor can read.
 pub fn Findings.bad(self) -> List<Size> {
+  claim result == range_list(0, @batch.size).filter(index => @outcomes[index] is :bad)
+
   var indexes = List<Size>()
   for index, outcome in @outcomes {
     if outcome is :bad { indexes.push(index) }
@@ -145,6 +146,7 @@ pub fn Findings.examples(self) -> List<Size> {
 // batch again with that reading's conventions as the candidates.
 pub fn Findings.readings(self, index: Size) -> List<Reading<C>> {
   require index < @batch.size
+  claim are_readings_of(result, @batch[index], @survivors)
 
   readings_of(@batch[index], @survivors)
 }
@@ -159,5 +161,15 @@ pub fn Findings.bad_entries(self, convention: C) -> List<BadEntry> {
 // Returns the first of the rejected conventions that have the fewest bad entries. When nothing
 // survives, its bad entries are the ones to look at.
 pub fn Findings.closest(self) -> C? {
+  claim (result is none) == (@rejected.size == 0)
+  claim if result is some(closest) {
+    any at, each in @rejected {
+      each.convention == closest and every other_at, other in @rejected {
+        bad_count(other.convention, @batch) > bad_count(closest, @batch)
+          or (bad_count(other.convention, @batch) == bad_count(closest, @batch) and other_at >= at)
+      }
+    }
+  }
+
   @rejected.min_by(each => @bad_entries(each.convention).size)?.convention
 }
