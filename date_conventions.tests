@@ -33,12 +33,21 @@ test "text of another form is refused" {
   expect date("DD/MM/YYYY", text) fails :wrong_shape
 }
 
+test "a year has exactly the digits of its pattern" {
+  expect date(
+    "DD/MM/YYYY",
+    each("25/04/2", "25/04/20", "25/04/202", "25/04/20245"),
+  ) fails :wrong_shape
+  expect date("DD/MM/YY", each("25/04/4", "25/04/024", "25/04/2024")) fails :wrong_shape
+}
+
 test "with no separator, every field has its full width" {
   expect date("DDMMYYYY", each("3042024", "030420245", "03/42024", "0")) fails :wrong_shape
 }
 
 test "a date has to exist" {
   expect date("DD/MM/YYYY", each("01/13/2024", "01/00/2024")) fails :no_such_month
+  expect date("MM/YYYY", each("00/2024", "0/2024", "13/2024")) fails :no_such_month
   expect date("DD/MM/YYYY", each("00/01/2024", "32/01/2024", "31/04/2024")) fails :no_such_day
 }
 
