@@ -30,6 +30,15 @@ test "a plus sign changes nothing" {
   expect number("####.##-", "5+") == "5"
 }
 
+test "a trailing plus is only read where a minus would trail" {
+  expect number(each("-####.##", "(####.##)"), "5+") fails :wrong_shape
+}
+
+test "each grouping reads its own mark, and no other" {
+  expect number("-# ###.##", each("1'250", "1,250", "1_250", "1\t250")) fails :wrong_shape
+  expect number("-#'###.##", each("1 250", "1,250", "1_250", "1`250")) fails :wrong_shape
+}
+
 test "grouping marks are all there or all left out" {
   expect number("-#,###.##", "1234567") == "1234567"
   text = each("1,25", "1,2500", "1234,567", "1,234567", ",250", "1,", "1,,250", "12,34,567", "1,.5")
@@ -41,6 +50,8 @@ test "grouping marks are all there or all left out" {
 test "a first group can be padded with zeros, but can't be just one" {
   expect number("-#,###.##", "000,250") == "250"
   expect number("-#,###.##", each("0,250", "-0,250")) fails :misplaced_grouping
+  expect number("-# ###.##", each("0 250", "0\u{a0}250")) fails :misplaced_grouping
+  expect number("-#'###.##", each("0'250", "0\u{2019}250")) fails :misplaced_grouping
 }
 
 test "either side of the decimal mark can be empty, but not both" {

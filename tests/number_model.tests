@@ -1,0 +1,141 @@
+// Compares the reader of numbers with a plain model, for every convention and with signs. The model
+// works from a convention's pattern, and shares no code or table with the reader.
+import conventions { Convention, NumberConvention }
+import unicode
+
+// A pattern such as (#.###,##), taken apart. `groups` is its whole part, such as #.###.
+data Form { before: Text, groups: Text, decimal_mark: Text, after: Text }
+
+fn form_of(convention: NumberConvention) -> Form {
+  pattern = "{convention}"
+  start = pattern.find('#') else panic("a pattern has digits")
+  end = pattern.find_last('#') else panic("a pattern has digits")
+  Form {
+    before: pattern[..start],
+    groups: pattern[start..end - 2],
+    decimal_mark: pattern[end - 2..end - 1],
+    after: pattern[end + 1..],
+  }
+}
+
+// How a writer would group this many digits: the pattern's first group repeats as it's needed.
+fn written_groups(digit_count: Size, groups: Str) -> Text {
+  mark = groups.replace("#", "")
+  if mark.is_empty() { return "#".repeat(digit_count) }
+
+  var text = "", digits_left: Int = digit_count, size = 3
+  while digits_left > size {
+    text = "{mark[..1]}{"#".repeat(size)}{text}"
+    digits_left -= size
+    size = groups.split_text(mark[..1])[1].size
+  }
+
+  "#".repeat(digits_left) + text
+}
+
+// Returns the number in its shortest form, as in -12.5, if the text has no sign left in it.
+fn unsigned_model(sign: Str, text: Str, form: Form) -> Text? {
+  parts = text.split_text(form.decimal_mark)
+  fraction = parts.get(1) else ""
+  if parts.size > 2 or not fraction.bytes.all(byte => byte.is_digit()) { return none }
+
+  var digits = "", shape = ""
+  for c in parts[0].chars {
+    if c is '0'..='9' { digits.push_char(c) }
+    shape.push_char(match c {
+      '0'..='9' => '#'
+      '#' => '?'
+      '\u{a0}' | '\u{2009}' | '\u{202f}' => ' '
+      '\u{2019}' => '\''
+      else => c
+    })
+  }
+
+  if digits.is_empty() and fraction.is_empty() { return none }
+  if shape != "#".repeat(digits.size) {
+    if shape != written_groups(digits.size, form.groups) { return none }
+    if digits.starts_with("0") and not shape.starts_with("##") { return none }
+  }
+
+  whole = digits.trim_start_chars("0").pad_start(1, '0')
+  shortest = "{whole}.{fraction.trim_end_chars("0")}".trim_suffix(".") + ""
+  if shortest == "0" { shortest } else { sign + shortest }
+}
+
+// Tries each way that the text could be signed.
+fn model(text: Str, form: Form) -> Text? {
+  var ways: List<(Text, Text, Text)> = [("-", form.before, form.after), ("", "", ""), ("", "+", "")]
+  if form.after == "-" { ways.push(("", "", "+")) }
+  plain = text.replace("\u{2212}", "-")
+  for (sign, before, after) in ways {
+    unsigned = plain.strip_prefix(before)?.strip_suffix(after) else continue
+    if unsigned_model(sign, unicode.trim(unsigned), form) is some(number) { return number }
+  }
+
+  none
+}
+
+fn expect_as_model(texts: [Text], convention: NumberConvention) {
+  form = form_of(convention)
+  for padded in texts {
+    text = unicode.trim(padded)  // A convention is never given the space around an entry.
+    actual = some("{convention.parse(text)}") catch _ { none }
+    expect (convention, text, actual) == (convention, text, model(text, form))
+  }
+}
+
+// Returns every text that's made of up to `most` of the pieces.
+fn joined(pieces: [Text], most: Size) -> List<Text> {
+  var all: List<Text> = [""], longest: List<Text> = [""]
+  for _ in 0..most {
+    longest = longest.flat_map(start => pieces.map(piece => start + piece))
+    all.extend(longest)
+  }
+
+  all
+}
+
+test "any few digits, marks and signs are read as the model reads them" {
+  pieces: List<Text> = ["0", "1", "250", ",", ".", " ", "'", "-", "+", "(", ")"]
+  expect_as_model(joined(pieces, 4), each(NumberConvention.usual()))
+}
+
+test "groups of every size are read as the model reads them, whatever marks are between them" {
+  convention = each(NumberConvention.usual())
+  form = form_of(convention)
+  own_mark = form.groups.replace("#", "").first_bytes(1) + ""
+  groups: List<Text> = ["", "0", "7", "00", "34", "012", "500", "6789"]
+  pieces = groups.flat_map(group => [own_mark + group, form.decimal_mark + group])
+  unsigned = groups.flat_map(first => joined(pieces, 3).map(rest => first + rest))
+  expect_as_model(unsigned.map(text => "{form.before}{text}{form.after}"), convention)
+}
+
+// ASCII, and the characters that look like a space, a mark, a sign or a digit.
+fn strays() -> List<Text> {
+  var all: List<Text> = [""]
+  for code in 0..0x1_0000 {
+    if code is 0..=0xbf | 0x2bc | 0x660..=0x66c | 0x2000..=0x2033 | 0x2212 | 0x3000
+        | 0xff07..=0xff11 {
+      all.push("{Char.of(u32(code)) else panic("it isn't a surrogate")}")
+    }
+  }
+
+  all
+}
+
+test "a number with any one character added, changed or dropped is read as the model reads it" {
+  convention = each(NumberConvention.usual())
+  form = form_of(convention)
+  others = strays()
+  for whole in ["5", written_groups(4, form.groups), written_groups(7, form.groups)] {
+    unsigned = whole.replace("#", "1")
+    for good in [unsigned, "{form.before}{unsigned}{form.decimal_mark}25{form.after}"] {
+      for at in 0..=good.size {
+        for dropped in 0..=min(1, good.size - at) {
+          texts = others.map(stray => "{good[..at]}{stray}{good[at + dropped..]}")
+          expect_as_model(texts, convention)
+        }
+      }
+    }
+  }
+}
