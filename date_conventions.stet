@@ -1,4 +1,7 @@
 // The ways to write a date in digits.
+
+part date_grammar
+
 import time
 import ./convention { Convention, Flaw }
 
@@ -53,8 +56,16 @@ DateValue is Shown {
   }
 }
 
+spec fn DateValue.falls_on(self, date: time.Date) -> Bool {
+  @month == date.month and @day == date.day
+}
+
 // Returns none unless the day, the month and all of the year were written.
 pub fn DateValue.to_date(self) -> time.Date? {
+  claim every date: time.Date {
+    (result == date) == (@year == :full(date.year) and @falls_on(date))
+  }
+
   :full(year) = @year else return none
   time.Date.of(year, @month, try @day)
 }
@@ -62,6 +73,15 @@ pub fn DateValue.to_date(self) -> time.Date? {
 // Like `to_date`, but puts a two-digit year in the hundred years that begin with `first_year`. That
 // can leave no such date, as with 29 February 1900.
 pub fn DateValue.to_date_from(self, first_year: time.Year) -> time.Date? {
+  claim every date: time.Date {
+    (result == date)
+      == (@falls_on(date) and match @year {
+        :full(year) => date.year == year
+        :short(year) => date.year % 100 == year and first_year <= date.year < first_year + 100
+        :unknown => false
+      })
+  }
+
   :short(year) = @year else return @to_date()
   time.Date.of(first_year + (year - first_year).floor_mod(100), @month, try @day)
 }
@@ -72,8 +92,25 @@ pub DateConvention is Convention {
   Value = DateValue
 
   fn parse(self, text: Str) -> DateValue fails Flaw {
+    claim never panics
+    claim if succeeds { means(self, text, result) }
+    claim every date: DateValue {
+      if means(self, text, date) { succeeds and result == date }
+    }
+
     var rest = text.bytes, year = Year.unknown, month = 0, day: Int? = none
     for at, field in @fields {
+      invariant (day is not none) == @fields[..at].has(:day)
+      invariant (year is :full(_)) == @fields[..at].has(:year)
+      invariant (year is :short(_)) == @fields[..at].has(:short_year)
+      invariant every date: DateValue {
+        spells(text, self, 0, date)
+          == (spells(rest, self, at, date)
+            and (day is none or date.day == day)
+            and (year is :unknown or date.year == year)
+            and (not @fields[..at].has(:month) or date.month == month))
+      }
+
       if at > 0 {
         rest = rest.strip_prefix(@separator.mark) else fail Flaw.wrong_shape
       }
@@ -101,6 +138,11 @@ pub DateConvention is Convention {
 }
 
 fn existing_date(year: Year, month: Int, day: Int?) -> DateValue fails Flaw {
+  claim succeeds == is_on_calendar(year, month, day)
+  claim if succeeds {
+    result.year == year and result.month == month and result.day == day
+  }
+
   if month < 1 or month > 12 { fail Flaw.no_such_month }
   number = day else return DateValue { year, month, day: none }
 

@@ -1,7 +1,9 @@
 // The harm that must never happen, stated for the two calls that users make. This file is only here
 // for its proofs.
+import unicode
 import ./convention { flaw_in, value_of }
 import ./conventions { DateConvention, NumberConvention, Outcome, dates, numbers }
+import ./date_conventions
 
 // Says that an outcome doesn't contradict what its entry really means.
 spec fn is_faithful<Value: Equal>(outcome: Outcome<Value>, truth: Value?) -> Bool {
@@ -43,6 +45,24 @@ pub proof fn no_number_is_wrong(
   claim if numbers(batch, allowed_bad, candidates) returns found {
     every index, outcome in found.outcomes {
       if value_of(real, batch[index]) returns truth { is_faithful(outcome, truth) }
+    }
+  }
+}
+
+// No date is invented. Each one that's converted exists, and is just what its entry spells under
+// every survivor.
+pub proof fn no_date_is_invented(
+  batch: List<Text>,
+  allowed_bad: Size,
+  candidates: [DateConvention],
+) {
+  claim if dates(batch, allowed_bad, candidates) returns found {
+    every index, outcome in found.outcomes {
+      if outcome is :converted(date) {
+        every each in found.survivors {
+          date_conventions.means(each, unicode.trim(batch[index]), date)
+        }
+      }
     }
   }
 }
