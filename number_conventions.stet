@@ -1,4 +1,7 @@
 // The ways to write a number.
+
+part number_grammar
+
 import decimal { Unbounded }
 import unicode
 import ./convention { Convention, Flaw }
@@ -79,22 +82,36 @@ pub NumberConvention is Convention {
   Value = Unbounded
 
   fn parse(self, text: Str) -> Unbounded fails Flaw {
-    (sign, unsigned) = split_sign(text, @negative)
-    (whole, after_mark) = unicode.trim(unsigned).cut_text(@decimal_mark.mark)
-    fraction = after_mark else ""
-    if whole.is_empty() and fraction.is_empty() { fail Flaw.wrong_shape }
-    if not fraction.bytes.all(byte => byte.is_digit()) { fail Flaw.wrong_shape }
+    claim succeeds == is_number(self, text)
+    claim if succeeds { Unbounded.read(plain_text(self, text)) == result }
 
-    var plain: Text = sign
-    add_whole_digits(edit plain, whole, @grouping)
-    plain.push('.')
-    plain.add(fraction)
-    Unbounded.read(plain) else panic("only a sign, digits and a point are left")
+    Unbounded.read(plain_text(self, text)) else panic("only a sign, digits and a point are left")
   }
+}
+
+// Rewrites a number as an optional minus, digits, a point and more digits.
+fn plain_text(convention: NumberConvention, text: Str) -> Text fails Flaw {
+  claim succeeds == is_number(convention, text)
+  claim if succeeds { result.bytes == plain_form(convention, text) }
+
+  (sign, unsigned) = split_sign(text, convention.negative)
+  (whole, after_mark) = unicode.trim(unsigned).cut_text(convention.decimal_mark.mark)
+  fraction = after_mark else ""
+  if whole.is_empty() and fraction.is_empty() { fail Flaw.wrong_shape }
+  if not fraction.bytes.all(byte => byte.is_digit()) { fail Flaw.wrong_shape }
+
+  var plain: Text = sign
+  add_whole_digits(edit plain, whole, convention.grouping)
+  plain.push('.')
+  plain.add(fraction)
+  plain
 }
 
 // Returns "-" or "", and the text without its sign. A sign of another style stays in the text.
 fn split_sign(text: Str, style: NegativeStyle) -> (Str, Str) {
+  claim result.0 == if without_minus(text, style) is none { "" } else { "-" }
+  claim result.1 == without_sign(text, style)
+
   negated = match style {
     :leading_minus => text.strip_prefix("-") else text.strip_prefix(true_minus)
     :trailing_minus => text.strip_suffix("-") else text.strip_suffix(true_minus)
@@ -109,12 +126,26 @@ fn split_sign(text: Str, style: NegativeStyle) -> (Str, Str) {
 // Copies the digits before the decimal mark, and checks how they're grouped. A number may leave out
 // all of its grouping marks. Otherwise a stray 1250 would prove that 1,250 is one and a quarter.
 fn add_whole_digits(edit plain: Text, whole: Str, grouping: Grouping) fails Flaw {
+  spec chars = whole.chars.remaining()
+
+  claim succeeds == is_whole_part(chars, grouping)
+  claim if succeeds { plain.bytes == (old plain).bytes + digits_in(chars) }
+
   var is_grouped = false, run = 0
+  spec var done = 0
   for c in whole.chars {
+    invariant 0 <= run <= done <= chars.size and _rest.chars.remaining() == chars[done..]
+    invariant plain.bytes == (old plain).bytes + digits_in(chars[..done])
+    invariant every at in done - run..done { chars[at] is '0'..='9' }
+    invariant is_grouped == (run < done)
+    invariant if is_grouped { ends_at_mark(chars[..done - run], grouping) }
+
+    spec done += 1
     if c is '0'..='9' {
       plain.push_char(c)
       run += 1
     } else if grouping.is_mark(c) {
+      proof group_fits(chars, grouping, done - 1, run)
       shortest = if is_grouped { grouping.group_size } else { 1 }
       if run < shortest or run > grouping.group_size { fail Flaw.misplaced_grouping }
       is_grouped = true
@@ -125,6 +156,9 @@ fn add_whole_digits(edit plain: Text, whole: Str, grouping: Grouping) fails Flaw
   }
 
   if not is_grouped { return }
+
+  prove done == chars.size and chars[chars.size - run - 1] is not '0'..='9'
+  prove if is_whole_part(chars, grouping) { chars[chars.size - 4] is not '0'..='9' and run == 3 }
 
   // Nobody writes 250 as 0,250, though a fixed-width report may write it as 000,250.
   starts_with_lone_zero = whole.starts_with("0") and not whole[1].is_digit()

@@ -1,0 +1,94 @@
+// What it means for text to be a number. The reader is proved against this, so the signs, the marks
+// and the groups are stated again here, and mustn't be taken from the reader's tables.
+
+part of number_conventions
+
+pub spec fn is_number(convention: NumberConvention, text: Str) -> Bool {
+  (whole, fraction) = sides_of(convention, text)
+  whole.size + fraction.size > 0
+    and is_whole_part(whole.chars.remaining(), convention.grouping)
+    and every byte in fraction { '0' <= byte <= '9' }
+}
+
+// The number with every one of its digits, in order, and with no mark but a minus and a point.
+spec fn plain_form(convention: NumberConvention, text: Str) -> [u8] {
+  (whole, fraction) = sides_of(convention, text)
+  sign: [u8] = if without_minus(text, convention.negative) is none { [] } else { ['-'] }
+  sign + digits_in(whole.chars.remaining()) + ['.'] + fraction
+}
+
+spec fn digits_in(chars: [Char]) -> [u8] {
+  chars.filter(c => c is '0'..='9').map(c => u8.wrap(Int(c)))
+}
+
+// What's before the first decimal mark, and what's after it.
+spec fn sides_of(convention: NumberConvention, text: Str) -> (Str, Str) {
+  unsigned = unicode.trim(without_sign(text, convention.negative))
+  (whole, fraction) = unsigned.cut_text(if convention.decimal_mark is :point { "." } else { "," })
+  (whole, fraction else "")
+}
+
+// Returns none unless the text is marked as negative in this style.
+spec fn without_minus(text: Str, style: NegativeStyle) -> Str? {
+  match style {
+    :leading_minus => text.strip_prefix("-") else text.strip_prefix("\u{2212}")
+    :trailing_minus => text.strip_suffix("-") else text.strip_suffix("\u{2212}")
+    :parentheses => (try text.strip_prefix("(")).strip_suffix(")")
+  }
+}
+
+spec fn without_sign(text: Str, style: NegativeStyle) -> Str {
+  without_minus(text, style)
+    else (if style is :trailing_minus { text.strip_suffix("+") } else { none })
+    else text.strip_prefix("+")
+    else text
+}
+
+// A whole part has no grouping marks, or else it has one before its last three digits and at even
+// steps from there, and doesn't begin with a lone zero.
+spec fn is_whole_part(chars: [Char], grouping: Grouping) -> Bool {
+  (every c in chars { c is '0'..='9' })
+    or (chars.size >= 5
+      and ends_at_mark(chars[..chars.size - 3], grouping)
+      and (every at in chars.size - 3..chars.size { chars[at] is '0'..='9' })
+      and (chars[0] != '0' or chars[1] is '0'..='9'))
+}
+
+// Says that these are whole groups, each with the mark that follows it. The first may be short.
+spec fn ends_at_mark(chars: [Char], grouping: Grouping) -> Bool {
+  chars.size >= 2 and chars[0] is '0'..='9' and every at, c in chars {
+    from_end = chars.size - 1 - at
+    is_place_of_mark = if grouping is :indian { from_end % 3 == 0 } else { from_end % 4 == 0 }
+    if is_place_of_mark { is_mark_of(grouping, c) } else { c is '0'..='9' }
+  }
+}
+
+spec fn is_mark_of(grouping: Grouping, c: Char) -> Bool {
+  match grouping {
+    :ungrouped => false
+    :comma | :indian => c == ','
+    :point => c == '.'
+    :space => c is ' ' | '\u{a0}' | '\u{2009}' | '\u{202f}'
+    :apostrophe => c is '\'' | '\u{2019}'
+  }
+}
+
+// In a good whole part, the digits just before a mark are a full group, or else the first group.
+proof fn group_fits(chars: [Char], grouping: Grouping, mark_at: Int, digits: Int) {
+  spec start = mark_at - digits
+  spec size = if grouping is :indian { 2 } else { 3 }
+
+  require 0 <= digits <= mark_at < chars.size and chars[mark_at] is not '0'..='9'
+  require every at in start..mark_at { chars[at] is '0'..='9' }
+  require start == 0 or chars[start - 1] is not '0'..='9'
+
+  claim if is_whole_part(chars, grouping) { digits == size or (start == 0 and 1 <= digits <= size) }
+
+  if is_whole_part(chars, grouping) {
+    spec groups = chars[..chars.size - 3]
+    prove ends_at_mark(groups, grouping) and mark_at < groups.size
+    prove groups[mark_at] is not '0'..='9'
+    prove if mark_at > size { groups[mark_at - size - 1] is not '0'..='9' }
+    prove start == 0 or groups[start - 1] is not '0'..='9'
+  }
+}
