@@ -7,6 +7,11 @@ pub type Outcome<Value> =
   | bad               // No survivor can read it.
   | blank
 
+pub spec fn disagree_on<C: Convention>(survivors: [C], entry: Str) -> Bool {
+  opaque
+  any each in survivors { value_of(each, entry) != value_of(survivors[0], entry) }
+}
+
 // What each outcome promises about its entry. Only one of them can be true of an entry.
 pub spec fn is_outcome_of<C: Convention>(
   outcome: Outcome<C.Value>,
@@ -16,7 +21,7 @@ pub spec fn is_outcome_of<C: Convention>(
   match outcome {
     :converted(value) => survivors.size > 0
       and every each in survivors { value_of(each, entry) == value }
-    :disputed => any each in survivors { value_of(each, entry) != value_of(survivors[0], entry) }
+    :disputed => disagree_on(survivors, entry)
     :bad => not is_blank(entry) and every each in survivors { value_of(each, entry) is none }
     :blank => is_blank(entry)
   }

@@ -3,7 +3,7 @@
 part report
 
 import ./convention { Convention, value_of }
-import ./conversion { Outcome, is_outcome_of, outcome_of }
+import ./conversion { Outcome, disagree_on, is_outcome_of, outcome_of }
 import ./disputes { Reading, agree_on, are_readings_of, pick_examples, readings_of }
 import ./elimination {
   BadEntry, Rejection, are_bad, are_first_bad, bad_count, eliminate, find_bad_entries,
@@ -69,9 +69,7 @@ pub fn examine<C: Convention>(
 
 pub fn Findings.verdict(self) -> Verdict {
   claim (result == :unexplained) == (@survivors.size == 0)
-  claim (result == :ambiguous) == any entry in @batch {
-    any each in @survivors { value_of(each, entry) != value_of(@survivors[0], entry) }
-  }
+  claim (result == :ambiguous) == any entry in @batch { disagree_on(@survivors, entry) }
 
   if @survivors.is_empty() {
     :unexplained
@@ -139,7 +137,12 @@ pub fn Findings.examples(self) -> List<Size> {
     }
   }
 
-  pick_examples(@disputed(), @batch, @survivors)
+  disputed = @disputed()
+  prove every index, outcome in @outcomes {
+    if outcome is :disputed { disputed.has(index) }
+  }
+
+  pick_examples(disputed, @batch, @survivors)
 }
 
 // Returns each way that the survivors read an entry. Once you know which is right, examine the

@@ -82,10 +82,13 @@ pub NumberConvention is Convention {
   Value = Unbounded
 
   fn parse(self, text: Str) -> Unbounded fails Flaw {
+    claim never panics
     claim succeeds == is_number(self, text)
     claim if succeeds { Unbounded.read(plain_text(self, text)) == result }
 
-    Unbounded.read(plain_text(self, text)) else panic("only a sign, digits and a point are left")
+    plain = plain_text(self, text)
+    proof plain_form_is_read(self, text, plain)
+    Unbounded.read(plain) else panic("only a sign, digits and a point are left")
   }
 }
 

@@ -3,7 +3,7 @@
 
 part of number_conventions
 
-pub spec fn is_number(convention: NumberConvention, text: Str) -> Bool {
+spec fn is_number(convention: NumberConvention, text: Str) -> Bool {
   (whole, fraction) = sides_of(convention, text)
   whole.size + fraction.size > 0
     and is_whole_part(whole.chars.remaining(), convention.grouping)
@@ -91,4 +91,45 @@ proof fn group_fits(chars: [Char], grouping: Grouping, mark_at: Int, digits: Int
     prove if mark_at > size { groups[mark_at - size - 1] is not '0'..='9' }
     prove start == 0 or groups[start - 1] is not '0'..='9'
   }
+}
+
+// The decimal library takes a plain form for the same sign and digits, with no exponent.
+proof fn plain_form_is_read(convention: NumberConvention, text: Str, plain: Str) {
+  spec whole = digits_in(sides_of(convention, text).0.chars.remaining())
+  spec fraction = sides_of(convention, text).1
+  spec is_negative = without_minus(text, convention.negative) is not none
+
+  require is_number(convention, text) and plain.bytes == plain_form(convention, text)
+
+  claim decimal.split(plain) is some(parts)
+    and parts.is_negative == is_negative
+    and parts.whole == whole
+    and parts.fraction == fraction
+    and parts.exponent == 0
+
+  spec chars = sides_of(convention, text).0.chars.remaining()
+  prove if chars.size > 0 { chars[0] is '0'..='9' and whole.size > 0 }
+  prove whole.size + fraction.size > 0
+  prove every byte in whole { '0' <= byte <= '9' }
+  splits(plain, if is_negative { ['-'] } else { [] }, whole, fraction)
+}
+
+proof fn splits(plain: Str, sign: [u8], whole: [u8], fraction: [u8]) {
+  require sign.size == 0 or sign == ['-']
+  require every byte in whole { '0' <= byte <= '9' }
+  require every byte in fraction { '0' <= byte <= '9' }
+  require whole.size + fraction.size > 0 and plain.bytes == sign + whole + ['.'] + fraction
+  claim decimal.split(plain) is some(parts)
+    and parts.is_negative == (sign.size == 1)
+    and parts.whole == whole
+    and parts.fraction == fraction
+    and parts.exponent == 0
+
+  spec point = sign.size + whole.size
+  prove every at in 0..whole.size { plain[sign.size + at] == whole[at] }
+  prove plain[point] == '.'
+  prove every at in sign.size..point { '0' <= plain[at] <= '9' }
+  prove every at in point + 1..plain.size { '0' <= plain[at] <= '9' }
+  prove plain.bytes.skip(sign.size, ascii_set("0123456789")) == point
+  prove plain.bytes.skip(point + 1, ascii_set("0123456789")) == plain.size
 }
