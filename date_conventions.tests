@@ -80,6 +80,7 @@ test "a pattern needs a month, no field twice and one separator" {
     "MM",
     "DD/YYYY",
     "DD/MM/DD",
+    "MM/DD/MM",
     "YY/MM/YYYY",
     "DD/MM-YYYY",
     "DD/MM/",

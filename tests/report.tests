@@ -72,6 +72,9 @@ test "an unexplained report shows the convention that came closest" {
 test "an entry can't add lines to a report or control a terminal" {
   report = numbers(["1\nSettled\u{1b}[2J\"\\"]).report()
   expect report.contains(`#1 "1\u{a}Settled\u{1b}[2J\"\\" doesn't have that form`)
+  expect numbers(["\u{7f}\u{9b}\u{2028}\u{202e}"])
+    .report()
+    .contains(`#1 "\u{7f}\u{9b}\u{2028}\u{202e}"`)
 }
 
 test "a report names every candidate" (batch: List<Text>, allowed_bad: u8) {
@@ -79,4 +82,59 @@ test "a report names every candidate" (batch: List<Text>, allowed_bad: u8) {
   named =
     found.report().lines().flat_map(line => line.trim().split_text(" | ")).map(name => copy name)
   for candidate in conventions.NumberConvention.usual() { expect named.has("{candidate}") }
+}
+
+test "a report shows every example with all of its readings, however short its lists are" {
+  candidates = patterns(["DD/MM/YY", "MM/DD/YY", "YY/MM/DD"])
+  expect dates(["03/03/04", "03/04/03"], 0, candidates).report(max_listed: 0) == """
+    Ambiguous: 3 conventions explain 2 entries, of which 0 may be bad.
+
+    Surviving:
+      DD/MM/YY | MM/DD/YY | YY/MM/DD
+
+    To settle it, find out what is meant by:
+      #1 "03/03/04"
+        is 3 March '04 under
+          DD/MM/YY | MM/DD/YY
+        is 4 March '03 under
+          YY/MM/DD
+      #2 "03/04/03"
+        is 3 April '03 under
+          DD/MM/YY | YY/MM/DD
+        is 4 March '03 under
+          MM/DD/YY
+
+    Disputed:
+      and 2 more
+    """
+}
+
+test "an entry that's read in three ways is shown with all three" {
+  report = dates(["012012"]).report()
+  expect report.contains("    is December 0120 under\n      YYYYMM\n")
+  expect report.contains(`#1 "012012" is 20 January '12 or January 2012 or December 0120`)
+}
+
+test "each list of entries stops at ten, and says so only if it left some out" {
+  (count, ending) = each((10, ""), (11, "and 1 more"))
+  good = List<Text>.filled(count, "03/04/2024")
+  bad = List<Text>.filled(count, "x")
+  (found, title) = each(
+    (dates(good), "Disputed:"),
+    (dates(bad, count), "Bad under every survivor:"),
+    (dates(bad), "Closest is DD/MM/YYYY, with {count} bad entries:"),
+    (dates(bad, count - 1, patterns(["DD/MM"])), "Rejected:\n  DD/MM"),
+  )
+  section = (found.report().cut_text("{title}\n").1 else "").cut_text("\n\n").0 + ""
+  lines = section.lines().map(line => line.trim())
+  expect lines.first_items(10).map(line => line.cut(' ').0 + "")
+    == List.filled_by(10, n => "#{n + 1}")
+  expect lines[10..].join("\n") == ending
+}
+
+test "a report says what's wrong with a number, and values() why there are none" {
+  expect numbers(["1,25"]).report().contains(`#1 "1,25" would have a grouping mark out of place`)
+  expect "{conventions.Unsettled.unexplained}" == "no convention explains the batch"
+  expect "{conventions.Unsettled.ambiguous}"
+    == "the conventions that explain the batch disagree on some of its entries"
 }
