@@ -138,6 +138,8 @@ fn add_whole_digits(edit plain: Text, whole: Str, grouping: Grouping) fails Flaw
   spec var done = 0
   for c in whole.chars {
     invariant 0 <= run <= done <= chars.size and _rest.chars.remaining() == chars[done..]
+
+    // Every digit so far has been copied. Those after the last mark are the run.
     invariant plain.bytes == (old plain).bytes + digits_in(chars[..done])
     invariant every at in done - run..done { chars[at] is '0'..='9' }
     invariant is_grouped == (run < done)

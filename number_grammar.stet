@@ -86,10 +86,7 @@ proof fn group_fits(chars: [Char], grouping: Grouping, mark_at: Int, digits: Int
 
   if is_whole_part(chars, grouping) {
     spec groups = chars[..chars.size - 3]
-    prove ends_at_mark(groups, grouping) and mark_at < groups.size
-    prove groups[mark_at] is not '0'..='9'
     prove if mark_at > size { groups[mark_at - size - 1] is not '0'..='9' }
-    prove start == 0 or groups[start - 1] is not '0'..='9'
   }
 }
 
@@ -109,8 +106,6 @@ proof fn plain_form_is_read(convention: NumberConvention, text: Str, plain: Str)
 
   spec chars = sides_of(convention, text).0.chars.remaining()
   prove if chars.size > 0 { chars[0] is '0'..='9' and whole.size > 0 }
-  prove whole.size + fraction.size > 0
-  prove every byte in whole { '0' <= byte <= '9' }
   splits(plain, if is_negative { ['-'] } else { [] }, whole, fraction)
 }
 
