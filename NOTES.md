@@ -16,6 +16,7 @@
 
 ## Other rules
 - The width of the year is part of a convention, so a batch can't mix 25/04/24 with 25/04/2024.
+- A four-digit year can be anything from 0000 to 9999, on the Gregorian calendar. So 012012 could be December 0120.
 - A day or a month may have one digit or two, unless the date has no separator.
 - 29 February is read if some year that fits is a leap year, so 29/02 and 29/02/00 are dates and 29/02/23 isn't.
 - Under a convention with grouping, a number has all of its grouping marks or none. So 1250 beside 1,250 settles nothing.
@@ -23,6 +24,7 @@
 - No-break and thin spaces count as a grouping space, ’ as an apostrophe, and − as a minus.
 - A leading plus is read under every negative style, and a trailing one only with a trailing minus. There may be space between a sign and its digits.
 - .5 and 5. are numbers. Numbers are compared by value, so 1.50 is 1.5 and -0 is 0.
+- Only whitespace is blank. A placeholder such as -, n/a or NULL is a bad entry, and counts against the allowance.
 - An empty or all-blank batch is settled, and every candidate survives it.
 - When nothing survives, each entry that isn't blank has the outcome `:bad`.
 - The report escapes control characters in an entry.

@@ -32,8 +32,8 @@ The report says that DD/MM/YYYY and MM/DD/YYYY both survive, and asks what `03/0
 | `examples()` | The indexes of a few disputed entries. Knowing what they mean settles the batch |
 | `readings(index)` | Each way that the survivors read an entry. Pass the right one's `conventions` as the `candidates` of a new call |
 | `bad_entries(convention)` | Every entry that a convention can't read, and why |
-| `closest()` | The rejected convention with the fewest bad entries |
-| `report(max_listed)` | A summary for a person to read. Each list of entries stops at `max_listed`, which is 10 by default |
+| `closest()` | The rejected convention with the fewest bad entries, or the first of a tie |
+| `report(max_listed)` | A summary for a person to read. It shows every example, and each other list of entries stops at `max_listed`, which is 10 by default |
 
 Keep `allowed_bad` small. The more you allow, the more entries it takes to rule a convention out, and an entry is disputed if one survivor reads it and another takes it for a bad one.
 
@@ -49,12 +49,28 @@ A `DateValue` has just the parts that were written. `to_date()` gives a `time.Da
 Month names, times of day, currency signs, percent signs and exponents aren't read, so an entry that has one is bad.
 
 ## What's proved, and what's tested
-These are proved for every call that returns, taking as given how one convention reads one entry:
-- A candidate survives exactly when its bad entries are within the allowance. Every other candidate is listed as rejected, with one more entry than the allowance, each of which it really can't read.
-- An entry is converted exactly when there are survivors and they all read it as the same value. `values()` succeeds exactly when there are survivors and they agree on every entry, and then it gives what each of them reads.
-- If the batch's real convention is a candidate, and its bad entries are within the allowance, then no entry is converted to anything else, and no good entry is called bad.
-- The examples are disputed entries, and survivors that agree on all of them agree on the whole batch.
+These are proved for every call that returns.
 
-How one convention reads one entry is only tested: by examples, by writing values and reading them back, and against plain models. So are the default candidates, `to_date`, `to_date_from`, `bad()`, `closest()`, the report, and that there are fewer examples than survivors. That `readings` is given an index in the batch, and that a convention which you build makes sense, are checked at run time.
+**Reading one entry**
+- An entry is blank exactly when it has nothing but whitespace. Any other is read by a convention exactly as its `parse` reads the trimmed text, and `parse` never panics.
+- Text is read as a date exactly when it's the convention's fields, in order, with their widths and its separator, and the calendar has such a date. The value has those parts and no others. date_grammar.stet states this.
+- `to_date` gives a date exactly when all of it was written. `to_date_from` adds only the century that the caller chose.
+- Text is read as a number exactly when its sign, grouping and decimal mark are the convention's. Its sign and every one of its digits, in order and on the same side of the point, are what `decimal.Unbounded.read` is given. number_grammar.stet states this.
+
+**The batch**
+- A candidate survives exactly when its bad entries are within the allowance. Every other candidate is listed as rejected, with its first bad entries, one more than the allowance.
+- An entry is converted exactly when there are survivors and they all read it as the same value. `values()` succeeds exactly when there are survivors and they agree on every entry, and then it gives what each of them reads.
+- If the batch's real convention is a candidate, and its bad entries are within the allowance, then no entry is converted to anything else, and no good entry is called bad. `NumberConvention.usual()` has every `NumberConvention` that there is.
+- The examples are disputed entries, and survivors that agree on all of them agree on the whole batch.
+- `verdict()`, `disputed()`, `bad()`, `readings`, `bad_entries` and `closest()` give what the table above says, with nothing left out or listed twice.
+
+**Where the proofs stop.** They take as given that `unicode.trim` removes just the whitespace at each end, and that `Unbounded.read` keeps the value of the digits that it's given. They don't say which flaw an unreadable entry gets, or which pattern names which convention.
+
+**Only tested**
+- The points just above. Both readers are compared with plain models that start from the pattern, on text that they should refuse as well as read: all 90 conventions for dates, with their flaws, and all 27 for numbers. A number's flaw is checked by examples.
+- That the defaults are the 50 and the 27 described above. A test names each one.
+- The report, how a value prints, and that there are fewer examples than survivors.
+
+**Checked at run time:** that `readings` is given an index in the batch, and that a convention which you build makes sense.
 
 A million entries take about 0.2 s when few conventions survive, and about 4 s when all 27 for numbers do, as with plain integers. test/large_batch.stet times them.
