@@ -138,3 +138,13 @@ test "a report says what's wrong with a number, and values() why there are none"
   expect "{conventions.Unsettled.ambiguous}"
     == "the conventions that explain the batch disagree on some of its entries"
 }
+
+test "placeholders at the top of a batch don't hide the entry that ruled a convention out" {
+  batch = List<Text>.filled(10, "n/a") + ["03/04/2024", "25/04/2024"]
+  report = dates(batch, 10, patterns(["DD/MM/YYYY", "MM/DD/YYYY"])).report()
+  expect report.ends_with("""
+        #9 "n/a" doesn't have that form
+        #12 "25/04/2024" would have a month that doesn't exist
+        and 1 more
+    """)
+}
