@@ -76,3 +76,44 @@ test "any text at all can be examined, with any allowance" (batch: List<Text>) {
   expect dates(batch, allowed_bad).rejected.is_empty()
   expect numbers(batch, allowed_bad).rejected.is_empty()
 }
+
+// Returns the index of each entry that a report lists under a rejected convention.
+fn listed_against(report: Str, name: Str) -> List<Int> {
+  section = report.cut_text("\nRejected:\n").1 else panic("something was rejected")
+  var indexes = List<Int>(), is_named = false
+  for line in section.lines() {
+    if line.strip_prefix("    #") is some(entry) {
+      number = entry.cut(' ').0.to_int() else panic("an entry has a number")
+      if is_named { indexes.push(number - 1) }
+    } else if not indexes.is_empty() {
+      break
+    } else if line.trim().split_text(" | ").has(name) {
+      is_named = true
+    }
+  }
+
+  indexes
+}
+
+fn check_reasons<C: Convention>(found: Findings<C>, max_listed: Size) {
+  report = found.report(max_listed)
+  for rejection in found.rejected {
+    shown = listed_against(report, "{rejection.convention}")
+    expect shown.size == min(max_listed, found.allowed_bad + 1)
+    expect shown.is_sorted() and Set.of(shown).size == shown.size
+    expect shown.all(index => rejection.ruled_out_by.any(bad => bad.index == index))
+
+    // An entry that no survivor can read either doesn't say why this one lost.
+    expect found.survivors.is_empty()
+      or shown.any(index => found.readings(index).any(reading => reading.value is not none))
+  }
+}
+
+test "a report shows why each rejected convention lost, however short its lists are" (
+  picks: List<Pick>,
+  allowed: Allowance,
+) {
+  max_listed: Size = each(1, 2, 10)
+  check_reasons(dates(drawn(date_entries, picks), allowed), max_listed)
+  check_reasons(numbers(drawn(number_entries, picks), allowed), max_listed)
+}
