@@ -27,4 +27,5 @@
 - Only whitespace is blank. A placeholder such as -, n/a or NULL is a bad entry, and counts against the allowance.
 - An empty or all-blank batch is settled, and every candidate survives it.
 - When nothing survives, each entry that isn't blank has the outcome `:bad`.
+- If the report can't list all that ruled a convention out, it first leaves out the entries that no survivor can read either.
 - The report escapes control characters in an entry.

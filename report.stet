@@ -68,10 +68,18 @@ fn Findings.rejection_lines(self, max_listed: Size) -> List<Text> {
 
   for ruled_out_by, conventions in groups {
     lines.append(name_lines(conventions, "  "))
-    lines.append(listed(ruled_out_by, max_listed, "    ", bad => @flaw_line(bad)))
+    lines.append(@reason_lines(ruled_out_by, max_listed))
   }
 
   lines
+}
+
+// An entry that no survivor can read either doesn't say why a convention lost, so those are the
+// first to be left out. The rest stay in the batch's order.
+fn Findings.reason_lines(self, ruled_out_by: [BadEntry], max_listed: Size) -> List<Text> {
+  var entries = ruled_out_by.sorted_by(bad => @outcomes[bad.index] is :bad)
+  entries[..min(max_listed, entries.size)].sort_by(bad => bad.index)
+  listed(entries, max_listed, "    ", bad => @flaw_line(bad))
 }
 
 fn Findings.flaw_line(self, bad: BadEntry) -> Text { "{@label(bad.index)} {bad.flaw}" }
