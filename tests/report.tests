@@ -148,3 +148,12 @@ test "placeholders at the top of a batch don't hide the entry that ruled a conve
         and 1 more
     """)
 }
+
+test "an entry that's bad for an unseen character doesn't look like a good one" {
+  expect dates(["\u{feff}25/04/2024"])
+    .report()
+    .contains(`#1 "\u{feff}25/04/2024" doesn't have that form`)
+  expect dates(["25\u{a0}04\u{a0}2024"])
+    .report()
+    .contains(`#1 "25\u{a0}04\u{a0}2024" doesn't have that form`)
+}
