@@ -1,4 +1,5 @@
 import conventions { DateConvention, dates, numbers }
+import unicode
 
 fn patterns(texts: [Str]) -> List<DateConvention> {
   texts.map(text => DateConvention.read(text) else panic("a valid pattern"))
@@ -156,4 +157,33 @@ test "an entry that's bad for an unseen character doesn't look like a good one" 
   expect dates(["25\u{a0}04\u{a0}2024"])
     .report()
     .contains(`#1 "25\u{a0}04\u{a0}2024" doesn't have that form`)
+}
+
+// Returns the characters that have one of Unicode's properties.
+fn chars_with(property: Str) -> List<Char> {
+  ranges = unicode.property_ranges(property) else panic("a known property")
+  var chars = List<Char>()
+  for range in ranges.chunks(2) {
+    for code in range[0]..=range[1] { chars.push(Char.of(u32(code)) else continue) }
+  }
+
+  chars
+}
+
+fn as_reported(c: Char) -> Text {
+  report = dates(["x{c}x"], 0, patterns(["DD/MM"])).report()
+  after = report.cut_text("#1 \"x").1 else panic("the entry is listed")
+  after.cut_text("x\" doesn't").0
+}
+
+test "a report spells out every character that can't be seen, or that passes for a space" {
+  for c in chars_with(each("Default_Ignorable_Code_Point", "White_Space", "Control", "Format")) {
+    expect as_reported(c) == if c == ' ' { " " } else { "\\u\{{Int(c).hex(1)}}" }
+  }
+}
+
+test "a report leaves the digits, marks and currency signs of every script as they are" {
+  for c in chars_with(each("Number", "Punctuation", "Currency_Symbol", "Math_Symbol")) {
+    expect as_reported(c) == if c is '"' | '\\' { "\\{c}" } else { "{c}" }
+  }
 }
