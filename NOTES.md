@@ -28,4 +28,4 @@
 - An empty or all-blank batch is settled, and every candidate survives it.
 - When nothing survives, each entry that isn't blank has the outcome `:bad`.
 - If the report can't list all that ruled a convention out, it first leaves out the entries that no survivor can read either.
-- The report escapes control characters in an entry.
+- The report spells out control characters, invisible ones and any space but the plain one, as in `\u{feff}`.

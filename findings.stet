@@ -2,6 +2,7 @@
 
 part report
 
+import unicode
 import ./convention { Convention, value_of }
 import ./conversion { Outcome, disagree_on, is_outcome_of, outcome_of }
 import ./disputes { Reading, agree_on, are_readings_of, pick_examples, readings_of }

@@ -91,10 +91,11 @@ fn meaning<Value: Shown>(value: Value?) -> Text {
 }
 
 // An entry is outside text, which mustn't be able to add lines to the report or control a terminal.
+// Nor may it look like a good entry when it's bad for a character that can't be seen.
 fn quoted(entry: Str) -> Text {
   var text = "\""
   for c in entry.chars {
-    if c.is_unsafe_to_print() {
+    if c.is_unsafe_to_print() or not unicode.is_printable(c) or unicode.is_default_ignorable(c) {
       text.add("\\u\{{Int(c).hex(1)}}")
     } else {
       if c is '"' | '\\' { text.push('\\') }
