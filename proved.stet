@@ -1,7 +1,7 @@
 // The harm that must never happen, stated for the two calls that users make. This file is only here
 // for its proofs.
 import unicode
-import ./convention { flaw_in, value_of }
+import ./convention { Convention, flaw_in, value_of }
 import ./conventions { DateConvention, NumberConvention, Outcome, dates, numbers }
 import ./date_conventions
 
@@ -47,6 +47,41 @@ pub proof fn no_number_is_wrong(
       if value_of(real, batch[index]) returns truth { is_faithful(outcome, truth) }
     }
   }
+}
+
+// If `values()` succeeds on such a batch, it has just what `real` says for each entry.
+pub proof fn date_values_are_real(
+  batch: List<Text>,
+  allowed_bad: Size,
+  candidates: [DateConvention],
+  real: DateConvention,
+) {
+  require candidates.has(real)
+  require batch.count(entry => flaw_in(real, entry) is not none) <= allowed_bad
+
+  claim if dates(batch, allowed_bad, candidates) returns found {
+    if found.values() returns values { are_real(values, batch, real) }
+  }
+}
+
+// The same for numbers.
+pub proof fn number_values_are_real(
+  batch: List<Text>,
+  allowed_bad: Size,
+  candidates: [NumberConvention],
+  real: NumberConvention,
+) {
+  require candidates.has(real)
+  require batch.count(entry => flaw_in(real, entry) is not none) <= allowed_bad
+
+  claim if numbers(batch, allowed_bad, candidates) returns found {
+    if found.values() returns values { are_real(values, batch, real) }
+  }
+}
+
+spec fn are_real<C: Convention>(values: [C.Value?], batch: [Text], real: C) -> Bool {
+  values.size == batch.size
+    and every index, entry in batch { values[index] == value_of(real, entry) }
 }
 
 // No date is invented. Each one that's converted exists, and is just what its entry spells under
