@@ -30,7 +30,7 @@ The report says that DD/MM/YYYY and MM/DD/YYYY both survive, and asks what `03/0
 | `rejected` | The others, each with the entries that it was `ruled_out_by`: its first bad ones, one more than were allowed |
 | `disputed()`, `bad()` | The indexes of the entries with that outcome |
 | `examples()` | The indexes of a few disputed entries. Knowing what they mean settles the batch |
-| `readings(index)` | Each way that the survivors read an entry. Pass the right one's `conventions` as the `candidates` of a new call |
+| `readings(index)` | Each way that the survivors read an entry. Pass the right one's `conventions` as the `candidates` of a new call, with the same `allowed_bad` |
 | `bad_entries(convention)` | Every entry that a convention can't read, and why |
 | `closest()` | The rejected convention with the fewest bad entries, or the first of a tie |
 | `report(max_listed)` | A summary for a person to read. It shows every example, and each other list of entries stops at `max_listed`, which is 10 by default |

@@ -169,6 +169,14 @@ test "choosing a reading of the example settles the batch" {
   expect shown(settled.values()) == ["4 March 2024", "7 June 2024"]
 }
 
+test "a batch with a bad entry needs its allowance again when a reading is chosen" {
+  found = dates(["03/04/2024", "n/a", "06/07/2024"], allowed_bad: 1)
+  april = found.readings(found.examples()[0])[0]
+  expect dates(found.batch, candidates: april.conventions).values() fails :unexplained
+  expect shown(dates(found.batch, found.allowed_bad, april.conventions).values())
+    == ["3 April 2024", "-", "6 July 2024"]
+}
+
 test "1,250 could be large or small" {
   found = numbers(["1,250", "7"])
   expect found.examples() == [0]

@@ -147,7 +147,7 @@ pub fn Findings.examples(self) -> List<Size> {
 }
 
 // Returns each way that the survivors read an entry. Once you know which is right, examine the
-// batch again with that reading's conventions as the candidates.
+// batch again with the same allowance, and that reading's conventions as the candidates.
 pub fn Findings.readings(self, index: Size) -> List<Reading<C>> {
   require index < @batch.size
   claim are_readings_of(result, @batch[index], @survivors)

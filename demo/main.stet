@@ -27,7 +27,7 @@ fn main() {
   ) else panic("3 April is one of the readings")
 
   Console.print("\nWith that answer, the dates are:")
-  for value in conventions.dates(dates.batch, candidates: answer.conventions).values() {
+  for value in conventions.dates(dates.batch, dates.allowed_bad, answer.conventions).values() {
     if value is some(date) { Console.print("  {date}") }
   }
 }
