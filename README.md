@@ -35,7 +35,7 @@ The report says that DD/MM/YYYY and MM/DD/YYYY both survive, and asks what `03/0
 | `closest()` | The rejected convention with the fewest bad entries, or the first of a tie |
 | `report(max_listed)` | A summary for a person to read. It shows every example, and each other list of entries stops at `max_listed`, which is 10 by default |
 
-Keep `allowed_bad` small. The more you allow, the more entries it takes to rule a convention out, and an entry is disputed if one survivor reads it and another takes it for a bad one.
+Keep `allowed_bad` small. The more you allow, the more entries it takes to rule a convention out, and an entry is disputed if one survivor reads it and another takes it for a bad one. If you allow as many as there are entries, nothing is ruled out, and `values()` can succeed with no value in it.
 
 ## The candidates
 A convention prints as a pattern, and `DateConvention.read("YYYY-DD-MM")` or `NumberConvention.read("(#.###,##)")` makes one from its pattern. `usual()` on either type lists the defaults.
@@ -60,9 +60,9 @@ These are proved for every call that returns.
 **The batch**
 - A candidate survives exactly when its bad entries are within the allowance. Every other candidate is listed as rejected, with its first bad entries, one more than the allowance.
 - An entry is converted exactly when there are survivors and they all read it as the same value. `values()` succeeds exactly when there are survivors and they agree on every entry, and then it gives what each of them reads.
-- If the batch's real convention is a candidate, and its bad entries are within the allowance, then no entry is converted to anything else, and no good entry is called bad. `NumberConvention.usual()` has every `NumberConvention` that there is.
+- If the batch's real convention is a candidate, and its bad entries are within the allowance, then no entry is converted to anything else, in `outcomes` or by `values()`, and no good entry is called bad. `NumberConvention.usual()` has every `NumberConvention` that there is.
 - The examples are disputed entries, and survivors that agree on all of them agree on the whole batch.
-- `verdict()`, `disputed()`, `bad()`, `readings`, `bad_entries` and `closest()` give what the table above says, with nothing left out or listed twice.
+- `verdict()`, `disputed()`, `bad()`, `readings`, `bad_entries` and `closest()` give what the table above says, with nothing left out. Only a candidate that you pass twice is listed twice.
 
 **Where the proofs stop.** They take as given that `unicode.trim` removes just the whitespace at each end, and that `Unbounded.read` keeps the value of the digits that it's given. They don't say which flaw an unreadable entry gets, or which pattern names which convention.
 
