@@ -201,3 +201,31 @@ test "a batch has one negative style" {
   expect shown(numbers(["5-", "6-", "7-", "(8)"], allowed_bad: 1).values())
     == ["-5", "-6", "-7", "-"]
 }
+
+test "the dash of a round price isn't a minus" {
+  prices: List<Text> = ["12,50", "5,-", "1.250,-"]
+  expect numbers(prices).verdict() == :unexplained
+  found = numbers(prices, allowed_bad: 2)
+  expect found.verdict() == :settled and found.survivors.size == 12
+  expect shown(found.values()) == ["12.5", "-", "-"]
+}
+
+test "a stray comma doesn't make 1,250 small" {
+  batch: List<Text> = ["1,250", "980", "5,"]
+  expect numbers(batch).verdict() == :unexplained
+  found = numbers(batch, allowed_bad: 1)
+  expect found.verdict() == :ambiguous and found.disputed() == [0]
+  expect shown(found.readings(0).map(each => each.value)) == ["1250", "1.25"]
+  expect found.outcomes[1] is :converted(number) and number.int() == 980
+  expect found.outcomes[2] is :bad
+}
+
+test "no convention reads a decimal mark with no digit after it" {
+  entry = each("5,", "5.", "-5.", "(5.)", "5,-", "5.-", "5, -", "1,250.", "1'250.-")
+  expect numbers([entry]).rejected.size == 27
+}
+
+test "a minus can follow the cents, and a decimal mark needs no digit before it" {
+  expect shown(numbers(["12,50", "1.250,00-", ",5"]).values()) == ["12.5", "-1250", "0.5"]
+  expect shown(numbers(["5,00-"]).values()) == ["-5"]
+}
