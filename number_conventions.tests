@@ -54,9 +54,9 @@ test "a first group can be padded with zeros, but can't be just one" {
   expect number("-#'###.##", each("0'250", "0\u{2019}250")) fails :misplaced_grouping
 }
 
-test "either side of the decimal mark can be empty, but not both" {
-  expect number("-####.##", ".5") == "0.5" and number("-####.##", "-5.") == "-5"
-  expect number("-####.##", each("", ".", "-", "-.", "+")) fails :wrong_shape
+test "a decimal mark needs a digit after it, but none before it" {
+  expect number("-####.##", ".5") == "0.5"
+  expect number("-####.##", each("5.", "-5.", "", ".", "-", "-.", "+")) fails :wrong_shape
 }
 
 test "what isn't a plain number is refused" {
@@ -133,6 +133,7 @@ fn model(text: Str, grouping: Grouping, decimal_mark: u8, grouping_mark: Str) ->
   fraction = parts.get(1) else ""
   digits = whole + fraction
   if digits.is_empty() or digits.contains(",") or digits.contains(".") { return none }
+  if parts.size == 2 and fraction.is_empty() { return none }
   if parts[0] != whole and parts[0] != grouped(whole, grouping) { return none }
   if parts[0].starts_with("0{grouping_mark}") { return none }
   Unbounded.read("0{whole}.{fraction}0")

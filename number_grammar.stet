@@ -3,29 +3,29 @@
 
 part of number_conventions
 
+// The whole part can be empty only before a decimal mark, and what follows that mark never can.
 spec fn is_number(convention: NumberConvention, text: Str) -> Bool {
   (whole, fraction) = sides_of(convention, text)
-  whole.size + fraction.size > 0
+  (fraction else whole).size > 0
     and is_whole_part(whole.chars.remaining(), convention.grouping)
-    and every byte in fraction { '0' <= byte <= '9' }
+    and every byte in (fraction else "") { '0' <= byte <= '9' }
 }
 
 // The number with every one of its digits, in order, and with no mark but a minus and a point.
 spec fn plain_form(convention: NumberConvention, text: Str) -> [u8] {
   (whole, fraction) = sides_of(convention, text)
   sign: [u8] = if without_minus(text, convention.negative) is none { [] } else { ['-'] }
-  sign + digits_in(whole.chars.remaining()) + ['.'] + fraction
+  sign + digits_in(whole.chars.remaining()) + ['.'] + (fraction else "")
 }
 
 spec fn digits_in(chars: [Char]) -> [u8] {
   chars.filter(c => c is '0'..='9').map(c => u8.wrap(Int(c)))
 }
 
-// What's before the first decimal mark, and what's after it.
-spec fn sides_of(convention: NumberConvention, text: Str) -> (Str, Str) {
+// What's before the first decimal mark, and what's after it if there is one.
+spec fn sides_of(convention: NumberConvention, text: Str) -> (Str, Str?) {
   unsigned = unicode.trim(without_sign(text, convention.negative))
-  (whole, fraction) = unsigned.cut_text(if convention.decimal_mark is :point { "." } else { "," })
-  (whole, fraction else "")
+  unsigned.cut_text(if convention.decimal_mark is :point { "." } else { "," })
 }
 
 // Returns none unless the text is marked as negative in this style.
@@ -93,7 +93,7 @@ proof fn group_fits(chars: [Char], grouping: Grouping, mark_at: Int, digits: Int
 // The decimal library takes a plain form for the same sign and digits, with no exponent.
 proof fn plain_form_is_read(convention: NumberConvention, text: Str, plain: Str) {
   spec whole = digits_in(sides_of(convention, text).0.chars.remaining())
-  spec fraction = sides_of(convention, text).1
+  spec fraction = sides_of(convention, text).1 else ""
   spec is_negative = without_minus(text, convention.negative) is not none
 
   require is_number(convention, text) and plain.bytes == plain_form(convention, text)

@@ -51,7 +51,7 @@ fn unsigned_model(sign: Str, text: Str, form: Form) -> Text? {
     })
   }
 
-  if digits.is_empty() and fraction.is_empty() { return none }
+  if text.is_empty() or text.ends_with(form.decimal_mark) { return none }
   if shape != "#".repeat(digits.size) {
     if shape != written_groups(digits.size, form.groups) { return none }
     if digits.starts_with("0") and not shape.starts_with("##") { return none }
@@ -138,4 +138,16 @@ test "a number with any one character added, changed or dropped is read as the m
       }
     }
   }
+}
+
+// This states the harm without the model, and on the entry as it was written.
+test "no number is read from an entry that has a point or a comma with no digit after it" {
+  starts: List<Text> = ["", "-", "\u{2212}", "+", "(", "( "]
+  digits: List<Text> = ["", "0", "5", "1,250", "1.250", "1 250", "1'250", "12,34,567", "1.5", "1,5"]
+  ends = joined([" ", "\u{a0}", "-", "\u{2212}", "+", ")", ",", "."], 2) + [" 5", "-5", "'5"]
+  (start, mark) = (each(starts), each(".", ","))
+  batch = digits.flat_map(before => ends.map(end => "{start}{before}{mark}{end}"))
+  found = conventions.numbers(batch, allowed_bad: batch.size)
+  expect found.survivors.size == 27
+  for index, outcome in found.outcomes { expect (batch[index], outcome) == (batch[index], :bad) }
 }
