@@ -7,7 +7,7 @@
 - **Does a survivor that can't read an entry disagree with one that can?** Taken as yes. With one bad entry allowed, a single 25/04/2024 doesn't rule out MM/DD/YYYY, and isn't converted. Likewise, a batch of amounts with no more negatives than the allowance is never settled, since the other negative styles take those for bad entries. The alternative is to convert what all the survivors that can read it agree on.
 - **Is a batch explained if none of it can be read?** Taken as yes, when the allowance covers it. With two bad entries allowed, "3 Apr 2024" and "4 Apr 2024" are settled, and `values()` gives none for both. So a fixed allowance can lose all of a short batch. The alternative is that a survivor has to read at least one entry.
 - **Are years before 1000 dates?** Taken as yes: a four-digit year is anything from 0000 to 9999, on the Gregorian calendar. The cost is that 20120304 could be 20 December 0304, so a batch in YYYYMMDD that lies within 2001 to 2012 is never settled by default. The alternative is a range of years that the caller can set.
-- **Should one odd entry decide a whole batch?** Taken as yes, when none may be bad. Beside 1,250, a stray "5," or a padded 0,250 settles it as one and a quarter. An allowance of 1 leaves it in dispute. The alternative is to refuse "5," and to let a lone zero be a group.
+- **Should one odd entry decide a whole batch?** Taken as yes, when none may be bad. Beside 1,250, a padded 0,250 settles it as one and a quarter. An allowance of 1 leaves it in dispute. The alternative is to let a lone zero be a group.
 
 ## Rules that must always hold
 1. A convention survives exactly when the entries that it can't read are within the number that I allowed. Every other candidate is rejected, and none goes missing.
@@ -16,6 +16,7 @@
 4. Each rejected convention comes with entries that it really can't read, and enough of them to rule it out.
 5. The examples are enough: once I know what they mean, no disagreement is left anywhere in the batch.
 6. Reading loses nothing and invents nothing. A number keeps every digit, a date is one that exists, and no century, year or day is guessed.
+7. No number is read from text whose decimal mark has no digit after it.
 
 ## Other rules
 - The width of the year is part of a convention, so a batch can't mix 25/04/24 with 25/04/2024.
@@ -25,7 +26,7 @@
 - A first group can't be a lone zero, so 0,250 is a quarter. A padded one such as 000,250 can be grouped.
 - No-break and thin spaces count as a grouping space, ’ as an apostrophe, and − as a minus.
 - A leading plus is read under every negative style, and a trailing one only with a trailing minus. There may be space between a sign and its digits.
-- .5 and 5. are numbers. Numbers are compared by value, so 1.50 is 1.5 and -0 is 0.
+- Numbers are compared by value, so 1.50 is 1.5 and -0 is 0.
 - Only whitespace is blank. A placeholder such as -, n/a or NULL is a bad entry, and counts against the allowance.
 - An empty or all-blank batch is settled, and every candidate survives it.
 - When nothing survives, each entry that isn't blank has the outcome `:bad`.

@@ -44,7 +44,7 @@ A convention prints as a pattern, and `DateConvention.read("YYYY-DD-MM")` or `Nu
 
 A `DateValue` has just the parts that were written. `to_date()` gives a `time.Date` if it's complete, and `to_date_from(1950)` also puts a two-digit year between 1950 and 2049.
 
-**Numbers** have a point or a comma as the decimal mark. They're grouped by commas, points, spaces or apostrophes, in the Indian way (`12,34,567`) or not at all. Negatives are `-5`, `5-` or `(5)`. A value is an exact `decimal.Unbounded`, which has `to<Usd>()`, `int()` and `float()`.
+**Numbers** have a point or a comma as the decimal mark. They're grouped by commas, points, spaces or apostrophes, in the Indian way (`12,34,567`) or not at all. Negatives are `-5`, `5-` or `(5)`. A decimal mark needs a digit after it, so `.5` and `5,00-` are numbers, while `5.` and the round price `5,-` are bad entries. A value is an exact `decimal.Unbounded`, which has `to<Usd>()`, `int()` and `float()`.
 
 Month names, times of day, currency signs, percent signs and exponents aren't read, so an entry that has one is bad.
 
@@ -55,7 +55,7 @@ These are proved for every call that returns.
 - An entry is blank exactly when it has nothing but whitespace. Any other is read by a convention exactly as its `parse` reads the trimmed text, and `parse` never panics.
 - Text is read as a date exactly when it's the convention's fields, in order, with their widths and its separator, and the calendar has such a date. The value has those parts and no others. date_grammar.stet states this.
 - `to_date` gives a date exactly when all of it was written. `to_date_from` adds only the century that the caller chose.
-- Text is read as a number exactly when its sign, grouping and decimal mark are the convention's. Its sign and every one of its digits, in order and on the same side of the point, are what `decimal.Unbounded.read` is given. number_grammar.stet states this.
+- Text is read as a number exactly when its sign, grouping and decimal mark are the convention's, it has a digit, and any decimal mark has a digit after it. Its sign and every one of its digits, in order and on the same side of the point, are what `decimal.Unbounded.read` is given. number_grammar.stet states this.
 
 **The batch**
 - A candidate survives exactly when its bad entries are within the allowance. Every other candidate is listed as rejected, with its first bad entries, one more than the allowance.

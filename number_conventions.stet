@@ -105,6 +105,9 @@ fn plain_text(convention: NumberConvention, text: Str) -> Text fails Flaw {
 
   var plain: Text = sign
   add_whole_digits(edit plain, whole, convention.grouping)
+
+  // 5,- is a round price and not minus five, and a stray "5," mustn't make 1,250 small.
+  if after_mark is not none and fraction.is_empty() { fail Flaw.wrong_shape }
   plain.push('.')
   plain.add(fraction)
   plain
