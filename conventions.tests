@@ -229,3 +229,23 @@ test "a minus can follow the cents, and a decimal mark needs no digit before it"
   expect shown(numbers(["12,50", "1.250,00-", ",5"]).values()) == ["12.5", "-1250", "0.5"]
   expect shown(numbers(["5,00-"]).values()) == ["-5"]
 }
+
+test "years and times of day aren't days and months" {
+  found = dates(each(["2010", "2011", "2012"], ["0930", "1015", "1130"]))
+  expect found.verdict() == :unexplained and found.rejected.size == 48
+}
+
+test "four bare digits are a day and a month only if the caller passes those conventions" {
+  batch: List<Text> = ["2504", "0304"]
+  expect dates(batch).verdict() == :unexplained
+  expect shown(dates(batch, candidates: [pattern("DDMM"), pattern("MMDD")]).values())
+    == ["25 April", "3 April"]
+}
+
+test "two short fields with a separator are a day and a month, unless the caller adds MM/YY" {
+  expect shown(dates(["25/04", "03/04"]).values()) == ["25 April", "3 April"]
+  expiries: List<Text> = ["03/27", "11/28"]
+  expect shown(dates(expiries).values()) == ["27 March", "28 November"]
+  expect dates(expiries, candidates: DateConvention.usual() + [pattern("MM/YY")]).verdict()
+    == :ambiguous
+}
