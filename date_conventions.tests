@@ -1,5 +1,5 @@
 import time
-import ./convention { Convention }
+import ./convention { Convention, value_of }
 
 fn pattern(text: Str) -> DateConvention { DateConvention.read(text) else panic("a valid pattern") }
 
@@ -128,5 +128,15 @@ test "exactly the days of the calendar are read" {
       actual: DateValue? = convention.parse("{month}/{day}/{year}") catch _ { none }
       expect (actual is not none) == (1 <= day <= length)
     }
+  }
+}
+
+test "no default takes a whole number of up to four digits for a date" {
+  usual = DateConvention.usual()
+  width = each(1..=4)
+  for number in 0..Int(10).pow(width) {
+    text = number.zero_pad(width)
+    readers = usual.filter(each => value_of(each, text) is not none)
+    expect (text, readers) == (text, [])
   }
 }
