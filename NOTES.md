@@ -2,7 +2,7 @@
 
 ## Open questions about the spec
 - **What is an example "that would settle the matter"?** Taken to be an entry of the batch itself, shown with each way that the survivors read it, so that someone can look up what it really means. No made-up values are offered.
-- **Can 03/04 be a month and a year?** The spec gives it two readings, so by default it's a day and a month. Trying MM/YY and YY/MM too would leave every batch of days and months unsettled. The cost is that card expiry dates such as 03/27 are settled as 27 March, with no warning, unless the caller adds those candidates. So is a column of the years 2010, 2011 and 2012, as 20 October to 20 December. The alternative is to try no date without a year unless it's asked for.
+- **Can 03/04 be a month and a year?** The spec gives it two readings, so by default it's a day and a month. Trying MM/YY and YY/MM too would leave every batch of days and months unsettled. The cost is that card expiry dates such as 03/27 are settled as 27 March, with no warning, unless the caller adds those candidates. The alternative is to try no date without a year unless it's asked for.
 - **Is the year ever followed by the day?** YYYY-DD-MM isn't tried by default, since it would put 2024-03-04 in doubt. A caller can add it.
 - **Does a survivor that can't read an entry disagree with one that can?** Taken as yes. With one bad entry allowed, a single 25/04/2024 doesn't rule out MM/DD/YYYY, and isn't converted. Likewise, a batch of amounts with no more negatives than the allowance is never settled, since the other negative styles take those for bad entries. The alternative is to convert what all the survivors that can read it agree on.
 - **Is a batch explained if none of it can be read?** Taken as yes, when the allowance covers it. With two bad entries allowed, "3 Apr 2024" and "4 Apr 2024" are settled, and `values()` gives none for both. So a fixed allowance can lose all of a short batch. The alternative is that a survivor has to read at least one entry.

@@ -40,7 +40,7 @@ Keep `allowed_bad` small. The more you allow, the more entries it takes to rule 
 ## The candidates
 A convention prints as a pattern, and `DateConvention.read("YYYY-DD-MM")` or `NumberConvention.read("(#.###,##)")` makes one from its pattern. `usual()` on either type lists the defaults.
 
-**Dates** are in digits, separated by `/`, `-`, `.`, a space or nothing. The default orders are day-month-year, month-day-year and year-month-day, with four- or two-digit years; day and month in either order; and month and four-digit year in either order. **MM/YY, YY/MM and YYYY-DD-MM are only tried if you pass them,** so `03/27` is 27 March by default.
+**Dates** are in digits, separated by `/`, `-`, `.`, a space or nothing. The default orders are day-month-year, month-day-year and year-month-day, with four- or two-digit years; day and month in either order, if they have a separator; and month and four-digit year in either order. **DDMM, MMDD, MM/YY, YY/MM and YYYY-DD-MM are only tried if you pass them.** So by default `2010` and `0930` are bad entries, and the card expiry `03/27` is 27 March, with no warning.
 
 A `DateValue` has just the parts that were written. `to_date()` gives a `time.Date` if it's complete, and `to_date_from(1950)` also puts a two-digit year between 1950 and 2049.
 
@@ -68,7 +68,7 @@ These are proved for every call that returns.
 
 **Only tested**
 - The points just above. Both readers are compared with plain models that start from the pattern, on text that they should refuse as well as read: all 90 conventions for dates, with their flaws, and all 27 for numbers. A number's flaw is checked by examples.
-- That the defaults are the 50 and the 27 described above. A test names each one.
+- That the defaults are the 48 and the 27 described above. A test names each one, and another checks that no default reads four bare digits as a date.
 - The report, how a value prints, and that there are fewer examples than survivors.
 
 **Checked at run time:** that `readings` is given an index in the batch, and that a convention which you build makes sense.

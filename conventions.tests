@@ -15,7 +15,7 @@ test "03/04 could be March or April" {
 test "one entry rules a convention out for the whole batch" {
   found = dates(["03/04/2024", "25/04/2024", "26/04/2024"])
   expect names(found.survivors) == ["DD/MM/YYYY"]
-  expect found.rejected.size == 49
+  expect found.rejected.size == 47
   expect why_rejected(found, "MM/DD/YYYY") == [BadEntry { index: 1, flaw: :no_such_month }]
   expect why_rejected(found, "DD-MM-YYYY") == [BadEntry { index: 0, flaw: :wrong_shape }]
   expect found.bad_entries(pattern("MM/DD/YYYY")).map(bad => bad.index) == [1, 2]
@@ -60,8 +60,12 @@ test "these are the default candidates for dates" {
     "MM/YYYY", "YYYY/MM",
   ]
 
-  expect names(dates([]).survivors)
-    == ["/", "-", ".", " ", ""].flat_map(mark => orders.map(order => order.replace("/", mark)))
+  separated = ["/", "-", ".", " "].flat_map(mark => orders.map(order => order.replace("/", mark)))
+  unseparated: List<Text> = [
+    "DDMMYYYY", "MMDDYYYY", "YYYYMMDD", "DDMMYY", "MMDDYY", "YYMMDD", "MMYYYY", "YYYYMM",
+  ]
+
+  expect names(dates([]).survivors) == separated + unseparated
 }
 
 test "these are the default candidates for numbers" {

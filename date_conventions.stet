@@ -194,9 +194,16 @@ const usual_orders: List<List<DateField>> = [
 
 // The candidates that are tried unless the caller gives others. YYYY-DD-MM is left out because it
 // would put ISO dates in doubt, and MM/YY and YY/MM because they fit every MM/DD and DD/MM.
+// DDMM and MMDD are left out because four bare digits are as likely to be a year or a time of day.
 pub fn DateConvention.usual() -> List<DateConvention> {
-  Separator.all.flat_map(separator => usual_orders.map(fields => DateConvention {
+  var all = Separator.all.flat_map(separator => usual_orders.map(fields => DateConvention {
     fields,
     separator,
   }))
+
+  all.retain(
+    each => each.separator is not :unseparated
+      or each.fields.any(field => field is :year | :short_year)
+  )
+  all
 }

@@ -92,12 +92,13 @@ test "a pattern needs a month, no field twice and one separator" {
 }
 
 test "every usual convention is read back from its pattern" {
-  expect DateConvention.usual().size == 50
+  expect DateConvention.usual().size == 48
   for convention in DateConvention.usual() { expect pattern("{convention}") == convention }
+  for text in ["DDMM", "MMDD"] { expect "{pattern(text)}" == text }
 }
 
 test "a date that's written in a convention is read back" (written: time.Date, is_padded: Bool) {
-  for convention in DateConvention.usual() {
+  for convention in DateConvention.usual() + [pattern("DDMM"), pattern("MMDD")] {
     width = if is_padded or convention.separator is :unseparated { 2 } else { 1 }
     text = "{convention}"
       .replace("YYYY", written.year.zero_pad(4))
