@@ -253,3 +253,29 @@ test "two short fields with a separator are a day and a month, unless the caller
   expect dates(expiries, candidates: DateConvention.usual() + [pattern("MM/YY")]).verdict()
     == :ambiguous
 }
+
+fn expect_nothing_read<C: Convention>(found: Findings<C>, candidates: [C]) {
+  expect found.verdict() == :unexplained
+  expect found.values() fails :unexplained
+  expect found.outcomes == [:bad, :blank, :bad]
+  expect found.survivors == candidates and found.rejected.is_empty()
+}
+
+test "a batch in which nothing can be read is unexplained, though every candidate survives" {
+  batch: List<Text> = ["foo", "", "bar"]
+  expect_nothing_read(dates(batch, allowed_bad: 2), DateConvention.usual())
+  expect_nothing_read(numbers(batch, allowed_bad: 2), NumberConvention.usual())
+}
+
+test "one entry that a survivor can read keeps a batch from being unexplained" {
+  expect dates(["foo", "25/04/2024"], allowed_bad: 2).verdict() == :ambiguous
+  expect shown(dates(["foo", "25/04/2024", "26/04/2024"], allowed_bad: 1).values())
+    == ["-", "25 April 2024", "26 April 2024"]
+}
+
+test "an all-blank batch is settled, if it has a candidate" {
+  batch: List<Text> = ["", " "]
+  expect shown(dates(batch, allowed_bad: 2).values()) == ["-", "-"]
+  expect shown(numbers(batch, allowed_bad: 2).values()) == ["-", "-"]
+  expect dates(batch, allowed_bad: 2, candidates: []).values() fails :unexplained
+}

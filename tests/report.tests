@@ -187,3 +187,14 @@ test "a report leaves the digits, marks and currency signs of every script as th
     expect as_reported(c) == if c is '"' | '\\' { "\\{c}" } else { "{c}" }
   }
 }
+
+test "a report on a batch in which nothing can be read says so, and names no convention" {
+  batch: List<Text> = ["foo", "", "bar"]
+  expect each(dates(batch, 2).report(), numbers(batch, 2).report()) == """
+    Unexplained: no entry can be read in a batch of 3 entries, of which 2 may be bad.
+
+    Bad under every survivor:
+      #1 "foo"
+      #3 "bar"
+    """
+}
