@@ -3,7 +3,7 @@
 part report
 
 import unicode
-import ./convention { Convention, value_of }
+import ./convention { Convention, is_blank, value_of }
 import ./conversion { Outcome, disagree_on, is_outcome_of, outcome_of }
 import ./disputes { Reading, agree_on, are_readings_of, pick_examples, readings_of }
 import ./elimination {
@@ -68,8 +68,16 @@ pub fn examine<C: Convention>(
   Findings { batch, allowed_bad, survivors, rejected, outcomes }
 }
 
+// Says that there's a survivor, and that one of them reads something unless the batch is all blank.
+spec fn is_explained<C: Convention>(batch: [Text], survivors: [C]) -> Bool {
+  survivors.size > 0
+    and ((every entry in batch { is_blank(entry) }) or any entry in batch {
+      any each in survivors { value_of(each, entry) is not none }
+    })
+}
+
 pub fn Findings.verdict(self) -> Verdict {
-  claim (result == :unexplained) == (@survivors.size == 0)
+  claim (result == :unexplained) == not is_explained(@batch, @survivors)
   claim (result == :ambiguous) == any entry in @batch { disagree_on(@survivors, entry) }
 
   if @survivors.is_empty() {
@@ -85,7 +93,7 @@ pub fn Findings.verdict(self) -> Verdict {
 // blank entry, and for each of the bad entries that were allowed.
 pub fn Findings.values(self) -> List<C.Value?> fails Unsettled {
   claim succeeds
-    == (@survivors.size > 0 and every entry in @batch {
+    == (is_explained(@batch, @survivors) and every entry in @batch {
       every each in @survivors { value_of(each, entry) == value_of(@survivors[0], entry) }
     })
 

@@ -1,7 +1,7 @@
 // The harm that must never happen, stated for the two calls that users make. This file is only here
 // for its proofs.
 import unicode
-import ./convention { Convention, flaw_in, value_of }
+import ./convention { Convention, flaw_in, is_blank, value_of }
 import ./conventions { DateConvention, NumberConvention, Outcome, dates, numbers }
 import ./date_conventions
 
@@ -82,6 +82,37 @@ pub proof fn number_values_are_real(
 spec fn are_real<C: Convention>(values: [C.Value?], batch: [Text], real: C) -> Bool {
   values.size == batch.size
     and every index, entry in batch { values[index] == value_of(real, entry) }
+}
+
+// An import never loses a whole batch unawares. If `values()` succeeds on one that isn't empty or
+// all blank, it gives at least one value, whatever the allowance and the candidates.
+pub proof fn some_date_is_given(
+  batch: List<Text>,
+  allowed_bad: Size,
+  candidates: [DateConvention],
+) {
+  require any entry in batch { not is_blank(entry) }
+
+  claim if dates(batch, allowed_bad, candidates) returns found {
+    if found.values() returns values {
+      any value in values { value is not none }
+    }
+  }
+}
+
+// The same for numbers.
+pub proof fn some_number_is_given(
+  batch: List<Text>,
+  allowed_bad: Size,
+  candidates: [NumberConvention],
+) {
+  require any entry in batch { not is_blank(entry) }
+
+  claim if numbers(batch, allowed_bad, candidates) returns found {
+    if found.values() returns values {
+      any value in values { value is not none }
+    }
+  }
 }
 
 // No date is invented. Each one that's converted exists, and is just what its entry spells under
