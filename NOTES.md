@@ -5,7 +5,6 @@
 - **Can 03/04 be a month and a year?** The spec gives it two readings, so by default it's a day and a month. Trying MM/YY and YY/MM too would leave every batch of days and months unsettled. The cost is that card expiry dates such as 03/27 are settled as 27 March, with no warning, unless the caller adds those candidates. The alternative is to try no date without a year unless it's asked for.
 - **Is the year ever followed by the day?** YYYY-DD-MM isn't tried by default, since it would put 2024-03-04 in doubt. A caller can add it.
 - **Does a survivor that can't read an entry disagree with one that can?** Taken as yes. With one bad entry allowed, a single 25/04/2024 doesn't rule out MM/DD/YYYY, and isn't converted. Likewise, a batch of amounts with no more negatives than the allowance is never settled, since the other negative styles take those for bad entries. The alternative is to convert what all the survivors that can read it agree on.
-- **Is a batch explained if none of it can be read?** Taken as yes, when the allowance covers it. With two bad entries allowed, "3 Apr 2024" and "4 Apr 2024" are settled, and `values()` gives none for both. So a fixed allowance can lose all of a short batch. The alternative is that a survivor has to read at least one entry.
 - **Are years before 1000 dates?** Taken as yes: a four-digit year is anything from 0000 to 9999, on the Gregorian calendar. The cost is that 20120304 could be 20 December 0304, so a batch in YYYYMMDD that lies within 2001 to 2012 is never settled by default. The alternative is a range of years that the caller can set.
 - **Should one odd entry decide a whole batch?** Taken as yes, when none may be bad. Beside 1,250, a padded 0,250 settles it as one and a quarter. An allowance of 1 leaves it in dispute. The alternative is to let a lone zero be a group.
 
@@ -17,6 +16,7 @@
 5. The examples are enough: once I know what they mean, no disagreement is left anywhere in the batch.
 6. Reading loses nothing and invents nothing. A number keeps every digit, a date is one that exists, and no century, year or day is guessed.
 7. No number is read from text whose decimal mark has no digit after it.
+8. When `values()` succeeds on a batch that isn't empty or all blank, it gives at least one value.
 
 ## Other rules
 - The width of the year is part of a convention, so a batch can't mix 25/04/24 with 25/04/2024.
@@ -28,7 +28,8 @@
 - A leading plus is read under every negative style, and a trailing one only with a trailing minus. There may be space between a sign and its digits.
 - Numbers are compared by value, so 1.50 is 1.5 and -0 is 0.
 - Only whitespace is blank. A placeholder such as -, n/a or NULL is a bad entry, and counts against the allowance.
-- An empty or all-blank batch is settled, and every candidate survives it.
+- An empty or all-blank batch is settled if it has a candidate, and every candidate survives it.
 - When nothing survives, each entry that isn't blank has the outcome `:bad`.
+- If there are survivors and they can't read any entry, the report says that no entry can be read, lists the bad entries and names no convention. With no survivor, it shows the closest convention and the rejected, whatever they can read.
 - If the report can't list all that ruled a convention out, it first leaves out the entries that no survivor can read either.
 - The report spells out control characters, invisible ones and any space but the plain one, as in `\u{feff}`.

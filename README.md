@@ -23,19 +23,19 @@ The report says that DD/MM/YYYY and MM/DD/YYYY both survive, and asks what `03/0
 
 | In `Findings` | What it is |
 |-|-|
-| `verdict()` | `:settled` if the survivors agree on every entry, `:ambiguous` if they don't, or `:unexplained` if there are none |
+| `verdict()` | `:settled` if the survivors agree on every entry, `:ambiguous` if they don't, or `:unexplained` if there are none, or if the batch isn't all blank and none of them can read any entry |
 | `values()` | A value for each entry, with none for a blank or a bad one. It fails unless the batch is settled |
 | `outcomes` | For each entry, `:converted(value)`, `:disputed`, `:bad` or `:blank`. An ambiguous batch still converts what its survivors agree on |
-| `survivors` | The conventions that explain the batch |
+| `survivors` | The conventions whose bad entries are within the allowance |
 | `rejected` | The others, each with the entries that it was `ruled_out_by`: its first bad ones, one more than were allowed |
 | `disputed()`, `bad()` | The indexes of the entries with that outcome |
-| `examples()` | The indexes of a few disputed entries. Knowing what they mean settles the batch |
+| `examples()` | The indexes of a few disputed entries. Knowing what they mean leaves nothing in dispute |
 | `readings(index)` | Each way that the survivors read an entry. Pass the right one's `conventions` as the `candidates` of a new call, with the same `allowed_bad` |
 | `bad_entries(convention)` | Every entry that a convention can't read, and why |
-| `closest()` | The rejected convention with the fewest bad entries, or the first of a tie |
+| `closest()` | The rejected convention with the fewest bad entries, or the first of a tie. It's none if nothing was rejected |
 | `report(max_listed)` | A summary for a person to read. It shows every example, and each other list of entries stops at `max_listed`, which is 10 by default |
 
-Keep `allowed_bad` small. The more you allow, the more entries it takes to rule a convention out, and an entry is disputed if one survivor reads it and another takes it for a bad one. If you allow as many as there are entries, nothing is ruled out, and `values()` can succeed with no value in it.
+Keep `allowed_bad` small. The more you allow, the more entries it takes to rule a convention out, and an entry is disputed if one survivor reads it and another takes it for a bad one. If you allow as many as there are entries, nothing is ruled out. A batch in which nothing can be read is then unexplained, though every candidate survives it.
 
 ## The candidates
 A convention prints as a pattern, and `DateConvention.read("YYYY-DD-MM")` or `NumberConvention.read("(#.###,##)")` makes one from its pattern. `usual()` on either type lists the defaults.
@@ -59,7 +59,8 @@ These are proved for every call that returns.
 
 **The batch**
 - A candidate survives exactly when its bad entries are within the allowance. Every other candidate is listed as rejected, with its first bad entries, one more than the allowance.
-- An entry is converted exactly when there are survivors and they all read it as the same value. `values()` succeeds exactly when there are survivors and they agree on every entry, and then it gives what each of them reads.
+- An entry is converted exactly when there are survivors and they all read it as the same value. `values()` succeeds exactly when there are survivors, they agree on every entry, and they read at least one unless the batch is empty or all blank. It then gives what each of them reads.
+- When `values()` succeeds on a batch that isn't empty or all blank, it gives at least one value.
 - If the batch's real convention is a candidate, and its bad entries are within the allowance, then no entry is converted to anything else, in `outcomes` or by `values()`, and no good entry is called bad. `NumberConvention.usual()` has every `NumberConvention` that there is.
 - The examples are disputed entries, and survivors that agree on all of them agree on the whole batch.
 - `verdict()`, `disputed()`, `bad()`, `readings`, `bad_entries` and `closest()` give what the table above says, with nothing left out. Only a candidate that you pass twice is listed twice.
@@ -69,7 +70,7 @@ These are proved for every call that returns.
 **Only tested**
 - The points just above. Both readers are compared with plain models that start from the pattern, on text that they should refuse as well as read: all 90 conventions for dates, with their flaws, and all 27 for numbers. A number's flaw is checked by examples.
 - That the defaults are the 48 and the 27 described above. A test names each one, and another checks that no default reads four bare digits as a date.
-- The report, how a value prints, and that there are fewer examples than survivors.
+- The report, whether a failure of `values()` is `:ambiguous` or `:unexplained`, how a value prints, and that there are fewer examples than survivors.
 
 **Checked at run time:** that `readings` is given an index in the batch, and that a convention which you build makes sense.
 

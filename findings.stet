@@ -27,8 +27,9 @@ pub type Findings<C: Convention> {
 pub type Verdict =
   // The survivors agree on every entry. There may be several, if nothing tells them apart.
   | settled
-  | ambiguous    // The survivors disagree on some entries.
-  | unexplained  // No candidate survived.
+  | ambiguous  // The survivors disagree on some entries.
+  // No candidate survived, or the batch isn't all blank and no survivor can read any of it.
+  | unexplained
 
 // Why a batch couldn't be converted as a whole.
 pub type Unsettled = ambiguous | unexplained
@@ -80,7 +81,7 @@ pub fn Findings.verdict(self) -> Verdict {
   claim (result == :unexplained) == not is_explained(@batch, @survivors)
   claim (result == :ambiguous) == any entry in @batch { disagree_on(@survivors, entry) }
 
-  if @survivors.is_empty() {
+  if @survivors.is_empty() or @is_unreadable() {
     :unexplained
   } else if @outcomes.any(outcome => outcome is :disputed) {
     :ambiguous
@@ -89,13 +90,19 @@ pub fn Findings.verdict(self) -> Verdict {
   }
 }
 
+// Says that the survivors read nothing, and survive only because the allowance covers the batch.
+fn Findings.is_unreadable(self) -> Bool {
+  not @survivors.is_empty()
+    and @outcomes.all(outcome => outcome is :bad | :blank)
+    and @outcomes.any(outcome => outcome is :bad)
+}
+
 // Returns a value for each entry, or fails unless the batch is settled. There's a none for each
 // blank entry, and for each of the bad entries that were allowed.
 pub fn Findings.values(self) -> List<C.Value?> fails Unsettled {
   claim succeeds
-    == (is_explained(@batch, @survivors) and every entry in @batch {
-      every each in @survivors { value_of(each, entry) == value_of(@survivors[0], entry) }
-    })
+    == (is_explained(@batch, @survivors)
+      and every entry in @batch { not disagree_on(@survivors, entry) })
 
   claim if succeeds {
     result.size == @batch.size and every each in @survivors {
@@ -135,7 +142,7 @@ pub fn Findings.bad(self) -> List<Size> {
   indexes
 }
 
-// Returns the indexes of a few disputed entries. Knowing what these mean would settle the batch.
+// Returns the indexes of a few disputed entries. Knowing what these mean would leave no dispute.
 pub fn Findings.examples(self) -> List<Size> {
   claim every index in result { index < @batch.size and @outcomes[index] is :disputed }
   claim every a in @survivors {

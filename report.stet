@@ -8,7 +8,10 @@ const names_per_line = 5
 // rejected convention. A list of entries is cut off after `max_listed`, and says how many are left.
 pub fn Findings.report(self, max_listed: Size = 10) -> Text {
   var lines: List<Text> = [@headline()]
-  add_section(edit lines, "Surviving:", name_lines(@survivors, "  "))
+  if not @is_unreadable() {
+    add_section(edit lines, "Surviving:", name_lines(@survivors, "  "))
+  }
+
   add_section(
     edit lines,
     "To settle it, find out what is meant by:",
@@ -41,6 +44,7 @@ fn Findings.headline(self) -> Text {
   match @verdict() {
     :settled => "Settled: {explain} {batch}."
     :ambiguous => "Ambiguous: {explain} {batch}."
+    :unexplained if @is_unreadable() => "Unexplained: no entry can be read in a batch of {batch}."
     :unexplained => "Unexplained: no convention explains {batch}."
   }
 }

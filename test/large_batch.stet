@@ -28,6 +28,11 @@ fn main() {
     () => conventions.dates(dates(last_day: 28) + ["x"]),
   )
   check(
+    "nothing readable",
+    :unexplained,
+    () => conventions.dates(List.filled_by(entries, n => "x{n}"), allowed_bad: entries),
+  )
+  check(
     "amounts",
     :settled,
     () => conventions.numbers(List.filled_by(entries, n => "{(n * 7 - 5000).with_commas()}.25")),

@@ -78,11 +78,18 @@ test "an entry can't add lines to a report or control a terminal" {
     .contains(`#1 "\u{7f}\u{9b}\u{2028}\u{202e}"`)
 }
 
-test "a report names every candidate" (batch: List<Text>, allowed_bad: u8) {
+test "a report names every candidate, or none if they all survive and read nothing" (
+  batch: List<Text>,
+  allowed_bad: u8,
+) {
   found = numbers(batch, allowed_bad % 3)
   named =
     found.report().lines().flat_map(line => line.trim().split_text(" | ")).map(name => copy name)
-  for candidate in conventions.NumberConvention.usual() { expect named.has("{candidate}") }
+  candidates = conventions.NumberConvention.usual()
+  written = batch.count(entry => not unicode.trim(entry).is_empty())
+  is_unreadable = 0 < written <= found.allowed_bad
+    and candidates.all(each => found.bad_entries(each).size == written)
+  for candidate in candidates { expect named.has("{candidate}") == not is_unreadable }
 }
 
 test "a report shows every example with all of its readings, however short its lists are" {
@@ -123,6 +130,7 @@ test "each list of entries stops at ten, and says so only if it left some out" {
   (found, title) = each(
     (dates(good), "Disputed:"),
     (dates(bad, count), "Bad under every survivor:"),
+    (dates(bad + good, count), "Bad under every survivor:"),
     (dates(bad), "Closest is DD/MM/YYYY, with {count} bad entries:"),
     (dates(bad, count - 1, patterns(["DD/MM"])), "Rejected:\n  DD/MM"),
   )

@@ -45,21 +45,33 @@ fn check_lists<C: Convention>(found: Findings<C>) {
   }
 }
 
-test "answering the examples settles any batch of dates" (picks: List<Pick>, allowed: Allowance) {
-  found = dates(drawn(date_entries, picks), allowed)
-  check_lists(found)
-  for real in found.survivors {
-    expect dates(found.batch, allowed, after_answers(found, real)).values()
-      == dates(found.batch, allowed, [real]).values()
+// `truth` has the real convention as its one candidate. If that can't read any entry, then the
+// answers were all that the example is bad, and they leave the batch unexplained.
+fn check_answered<C: Convention>(answered: Findings<C>, truth: Findings<C>) {
+  expect answered.outcomes == truth.outcomes
+  written = truth.batch.count(entry => not entry.is_blank())
+  if written > 0 and truth.bad_entries(truth.survivors[0]).size == written {
+    expect answered.values() fails :unexplained
+  } else {
+    expect answered.values() == truth.values()
   }
 }
 
-test "answering the examples settles any batch of numbers" (picks: List<Pick>, allowed: Allowance) {
+test "answering the examples leaves no date in dispute" (picks: List<Pick>, allowed: Allowance) {
+  found = dates(drawn(date_entries, picks), allowed)
+  check_lists(found)
+  for real in found.survivors {
+    answered = dates(found.batch, allowed, after_answers(found, real))
+    check_answered(answered, dates(found.batch, allowed, [real]))
+  }
+}
+
+test "answering the examples leaves no number in dispute" (picks: List<Pick>, allowed: Allowance) {
   found = numbers(drawn(number_entries, picks), allowed)
   check_lists(found)
   for real in found.survivors {
-    expect numbers(found.batch, allowed, after_answers(found, real)).values()
-      == numbers(found.batch, allowed, [real]).values()
+    answered = numbers(found.batch, allowed, after_answers(found, real))
+    check_answered(answered, numbers(found.batch, allowed, [real]))
   }
 }
 
