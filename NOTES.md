@@ -1,12 +1,7 @@
 # Notes
 
 ## Open questions about the spec
-- **What is an example "that would settle the matter"?** Taken to be an entry of the batch itself, shown with each way that the survivors read it, so that someone can look up what it really means. No made-up values are offered.
-- **Can 03/04 be a month and a year?** The spec gives it two readings, so by default it's a day and a month. Trying MM/YY and YY/MM too would leave every batch of days and months unsettled. The cost is that card expiry dates such as 03/27 are settled as 27 March, with no warning, unless the caller adds those candidates. The alternative is to try no date without a year unless it's asked for.
-- **Is the year ever followed by the day?** YYYY-DD-MM isn't tried by default, since it would put 2024-03-04 in doubt. A caller can add it.
-- **Does a survivor that can't read an entry disagree with one that can?** Taken as yes. With one bad entry allowed, a single 25/04/2024 doesn't rule out MM/DD/YYYY, and isn't converted. Likewise, a batch of amounts with no more negatives than the allowance is never settled, since the other negative styles take those for bad entries. The alternative is to convert what all the survivors that can read it agree on.
-- **Are years before 1000 dates?** Taken as yes: a four-digit year is anything from 0000 to 9999, on the Gregorian calendar. The cost is that 20120304 could be 20 December 0304, so a batch in YYYYMMDD that lies within 2001 to 2012 is never settled by default. The alternative is a range of years that the caller can set.
-- **Should one odd entry decide a whole batch?** Taken as yes, when none may be bad. Beside 1,250, a padded 0,250 settles it as one and a quarter. An allowance of 1 leaves it in dispute. The alternative is to let a lone zero be a group.
+None.
 
 ## Rules that must always hold
 1. A convention survives exactly when the entries that it can't read are within the number that I allowed. Every other candidate is rejected, and none goes missing.
@@ -19,6 +14,11 @@
 8. When `values()` succeeds on a batch that isn't empty or all blank, it gives at least one value.
 
 ## Other rules
+- An example is an entry of the batch, shown with each way that the survivors read it. No made-up values are offered.
+- 03/04 is a day and a month. MM/YY, YY/MM and YYYY-DD-MM are tried only when passed, so a card expiry such as 03/27 settles as 27 March.
+- A survivor that can't read an entry disagrees with one that can. So amounts with some negatives, but no more than the allowance, stay in dispute.
+- A four-digit year is anything from 0000 to 9999, on the Gregorian calendar. So 20120304 could be 20 December 0304.
+- With no allowance, one well-formed entry can decide a batch. Beside 0,250, the entry 1,250 is one and a quarter.
 - The width of the year is part of a convention, so a batch can't mix 25/04/24 with 25/04/2024.
 - A day or a month may have one digit or two, unless the date has no separator.
 - 29 February is read if some year that fits is a leap year, so 29/02 and 29/02/00 are dates and 29/02/23 isn't.
