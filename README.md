@@ -74,4 +74,4 @@ These are proved for every call that returns.
 
 **Checked at run time:** that `readings` is given an index in the batch, and that a convention which you build makes sense.
 
-A million entries take about 0.2 s when few conventions survive, and about 4 s when all 27 for numbers do, as with plain integers. test/large_batch.stet times them.
+A million entries take about 0.2 s when few conventions survive, and about 4 s when all 27 for numbers do, as with plain integers. test/large_dates.stet and test/large_numbers.stet time them.
