@@ -1,7 +1,7 @@
 # Notes
 
 ## Open questions about the spec
-None.
+- **Does the report say that no entry can be read when nothing survives?** Taken as no. With fewer than two bad entries allowed, `foo`, `bar` is reported with its closest convention and the rejected, since the spec shows each rejected convention with what ruled it out. The alternative is the short report that it gets when two are allowed. The verdict is unexplained either way.
 
 ## Rules that must always hold
 1. A convention survives exactly when the entries that it can't read are within the number that I allowed. Every other candidate is rejected, and none goes missing.
