@@ -1,7 +1,8 @@
 # Notes
 
 ## Open questions about the spec
-- **Does the report say that no entry can be read when nothing survives?** Taken as no. With fewer than two bad entries allowed, `foo`, `bar` is reported with its closest convention and the rejected, since the spec shows each rejected convention with what ruled it out. The alternative is the short report that it gets when two are allowed. The verdict is unexplained either way.
+- **Is `+5` read under the CR and DR styles?** Taken as yes, and as 5, since a leading plus is read under every other style. The alternative is that CR and DR are their only signs, so that `+5` beside `6 DR` is a bad entry.
+- **Which unit decides whether a decimal mark follows a letter, when an entry has a different unit?** Taken as the entry's own. So `$.50` "has a different unit" under `-kr####.##`, while `kr.500`, which is no number, "doesn't have that form" under `-$####.##`. Only the reason depends on this.
 
 ## Rules that must always hold
 1. A convention survives exactly when the entries that it can't read are within the number that I allowed. Every other candidate is rejected, and none goes missing.
@@ -12,6 +13,9 @@
 6. Reading loses nothing and invents nothing. A number keeps every digit, a date is one that exists, and no century, year or day is guessed.
 7. No number is read from text whose decimal mark has no digit after it.
 8. When `values()` succeeds on a batch that isn't empty or all blank, it gives at least one value.
+9. A batch's converted values never come from entries with different units.
+10. Unless I pass candidates, no amount signed by CR or DR is converted, except zero: its sign is never guessed.
+11. A batch with no unit, CR or DR gets the findings and the report that the usual 27 candidates give it, about as fast.
 
 ## Other rules
 - An example is an entry of the batch, shown with each way that the survivors read it. No made-up values are offered.
@@ -26,10 +30,15 @@
 - A first group can't be a lone zero, so 0,250 is a quarter. A padded one such as 000,250 can be grouped.
 - No-break and thin spaces count as a grouping space, ’ as an apostrophe, and − as a minus.
 - A leading plus is read under every negative style, and a trailing one only with a trailing minus. There may be space between a sign and its digits.
+- CR or DR may be on either side of a unit that follows the digits, and needs no space: `5 USD CR`, `5 CR USD` and `5CR` are all read.
+- A combining mark counts as a letter before a decimal mark, so `रु.500` is never a half. With a space or a sign between, as in `kr .50` and `kr-.50`, the mark is read.
+- "Has a different unit" is only for a known unit on the convention's own side. Under `-$####.##`, `5 €` and `Kč5` don't have that form.
+- If candidates that I pass agree on an entry's value but not on its unit, as `IDR` and `I` with DR can, the findings give the first survivor's.
 - Numbers are compared by value, so 1.50 is 1.5 and -0 is 0.
 - Only whitespace is blank. A placeholder such as -, n/a or NULL is a bad entry, and counts against the allowance.
 - An empty or all-blank batch is settled if it has a candidate, and every candidate survives it.
 - When nothing survives, each entry that isn't blank has the outcome `:bad`.
-- If there are survivors and they can't read any entry, the report says that no entry can be read, lists the bad entries and names no convention. With no survivor, it shows the closest convention and the rejected, whatever they can read.
+- If there are survivors and they can't read any entry, the report says that no entry can be read, lists the bad entries and names no convention.
+- When nothing survives, the report shows the closest convention and the rejected, whatever they can read.
 - If the report can't list all that ruled a convention out, it first leaves out the entries that no survivor can read either.
-- The report spells out control characters, invisible ones and any space but the plain one, as in `\u{feff}`.
+- The report spells out control characters, invisible ones and any space but the plain one, as in `\u{feff}`, in entries and in units.
