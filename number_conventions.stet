@@ -21,10 +21,13 @@ pub table Grouping | pattern: Str | group_size: Size {
   indian           | "#,##,###"   | 2
 }
 
+// The last two both read CR and DR. Each is named for the one that it takes as negative.
 pub table NegativeStyle | before: Str | after: Str {
   leading_minus         | "-"         | ""
   trailing_minus        | ""          | "-"
   parentheses           | "("         | ")"
+  trailing_dr           | ""          | " DR"
+  trailing_cr           | ""          | " CR"
 }
 
 // Typeset text has no-break and thin spaces, curly apostrophes and a true minus sign.
@@ -57,19 +60,30 @@ NumberConvention is Shown {
 // Reads a pattern as a convention prints it.
 pub NumberConvention is FromText {
   fn read(text: Str) -> NumberConvention? {
-    try NumberConvention.usual().first_where(each => "{each}" == text)
+    try every_style().first_where(each => "{each}" == text)
   }
 }
 
-// The candidates that are tried unless the caller gives others, which are all that there are.
+// The conventions that have no CR or DR.
 pub fn NumberConvention.usual() -> List<NumberConvention> {
-  claim every each: NumberConvention { result.has(each) }
+  claim every each: NumberConvention {
+    result.has(each) == (each.negative is not :trailing_dr | :trailing_cr)
+  }
 
+  in_styles([:leading_minus, :trailing_minus, :parentheses])
+}
+
+fn every_style() -> List<NumberConvention> {
+  NumberConvention.usual() + in_styles([:trailing_dr, :trailing_cr])
+}
+
+// Each of the nine pairs of marks, in each of these styles.
+fn in_styles(styles: [NegativeStyle]) -> List<NumberConvention> {
   var all = List<NumberConvention>()
   for decimal_mark in DecimalMark.all {
     for grouping in Grouping.all {
       if not marks_differ(decimal_mark, grouping) { continue }
-      for negative in NegativeStyle.all {
+      for negative in styles {
         all.push(NumberConvention { decimal_mark, grouping, negative })
       }
     }
@@ -122,11 +136,28 @@ fn split_sign(text: Str, style: NegativeStyle) -> (Str, Str) {
     :leading_minus => text.strip_prefix("-") else text.strip_prefix(true_minus)
     :trailing_minus => text.strip_suffix("-") else text.strip_suffix(true_minus)
     :parentheses => text.strip_prefix("(")?.strip_suffix(")")
+    :trailing_dr => strip_word(text, "DR")
+    :trailing_cr => strip_word(text, "CR")
   }
 
   if negated is some(rest) { return ("-", rest) }
-  if style is :trailing_minus and text.strip_suffix("+") is some(rest) { return ("", rest) }
-  ("", text.trim_prefix("+"))
+
+  positive = match style {
+    :leading_minus | :parentheses => none
+    :trailing_minus => text.strip_suffix("+")
+    :trailing_dr => strip_word(text, "CR")
+    :trailing_cr => strip_word(text, "DR")
+  }
+
+  ("", positive else text.trim_prefix("+"))
+}
+
+// Like `strip_suffix`, but in any letter case.
+fn strip_word(text: Str, word: Str) -> Str? {
+  from text
+
+  ending = text.last_bytes(word.size)
+  if ending.bytes.equals_no_case_ascii(word) { text.strip_suffix(ending) } else { none }
 }
 
 // Copies the digits before the decimal mark, and checks how they're grouped. A number may leave out

@@ -25,6 +25,23 @@ test "each negative style reads its own sign, and no other" {
   expect number("(####.##)", each("-5", "5-", "(5", "5)", "(-5)", "((5))")) fails :wrong_shape
 }
 
+test "one of CR and DR is negative, in any letter case, and the other is positive" {
+  (debit, credit) = each(("5 DR", "5 CR"), ("5dr", "5cr"), ("5\u{a0}Dr", "5  cR"))
+  expect number("####.## DR", debit) == "-5" and number("####.## DR", credit) == "5"
+  expect number("####.## CR", debit) == "5" and number("####.## CR", credit) == "-5"
+}
+
+test "CR or DR is an entry's one sign, and an entry without one is positive" {
+  convention = each("####.## DR", "####.## CR")
+  expect number(convention, "5") == "5" and number(convention, "+5") == "5"
+  text = each("-5 DR", "+5 CR", "5- DR", "(5) CR", "5 CR DR", "DR 5", "5 D R", "DR", "5. DR", "-5")
+  expect number(convention, text) fails :wrong_shape
+}
+
+test "no other style reads CR or DR" {
+  expect number(each("-####.##", "####.##-", "(####.##)"), each("5 CR", "5 DR")) fails :wrong_shape
+}
+
 test "a plus sign changes nothing" {
   expect number(each("-####.##", "####.##-", "(####.##)"), "+5") == "5"
   expect number("####.##-", "5+") == "5"
@@ -77,7 +94,7 @@ test "no digit is lost from a long number" {
 
 test "every convention is read back from its pattern" {
   expect NumberConvention.usual().size == 27
-  for convention in NumberConvention.usual() { expect pattern("{convention}") == convention }
+  for convention in every_style() { expect pattern("{convention}") == convention }
   expect NumberConvention.read("-#,###,##") is none
 }
 
@@ -107,7 +124,7 @@ test "a number that's written in a convention is read back" (
 ) {
   digits = if fraction is some(n) { n.zero_pad(3) } else { "" }
   expected = Unbounded.read("{if is_negative { "-" } else { "" }}{whole}.{digits}0")
-  for convention in NumberConvention.usual() {
+  for convention in every_style() {
     var text = grouped("{whole}", convention.grouping)
     if fraction is not none {
       text.add("{if convention.decimal_mark is :point { "." } else { "," }}{digits}")
@@ -118,6 +135,8 @@ test "a number that's written in a convention is read back" (
         :leading_minus => "-{text}"
         :trailing_minus => "{text}-"
         :parentheses => "({text})"
+        :trailing_dr => "{text} DR"
+        :trailing_cr => "{text} CR"
       }
     }
 

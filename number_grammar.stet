@@ -34,14 +34,28 @@ spec fn without_minus(text: Str, style: NegativeStyle) -> Str? {
     :leading_minus => text.strip_prefix("-") else text.strip_prefix("\u{2212}")
     :trailing_minus => text.strip_suffix("-") else text.strip_suffix("\u{2212}")
     :parentheses => (try text.strip_prefix("(")).strip_suffix(")")
+    :trailing_dr => without_dr(text)
+    :trailing_cr => without_cr(text)
   }
 }
 
 spec fn without_sign(text: Str, style: NegativeStyle) -> Str {
   without_minus(text, style)
     else (if style is :trailing_minus { text.strip_suffix("+") } else { none })
+    else (if style is :trailing_dr { without_cr(text) } else { none })
+    else (if style is :trailing_cr { without_dr(text) } else { none })
     else text.strip_prefix("+")
     else text
+}
+
+spec fn without_cr(text: Str) -> Str? {
+  ending = text.last_bytes(2)
+  if ending.bytes is ['C' | 'c', 'R' | 'r'] { text.strip_suffix(ending) } else { none }
+}
+
+spec fn without_dr(text: Str) -> Str? {
+  ending = text.last_bytes(2)
+  if ending.bytes is ['D' | 'd', 'R' | 'r'] { text.strip_suffix(ending) } else { none }
 }
 
 // A whole part has no grouping marks, or else it has one before its last three digits and at even

@@ -66,6 +66,12 @@ fn unsigned_model(sign: Str, text: Str, form: Form) -> Text? {
 fn model(text: Str, form: Form) -> Text? {
   var ways: List<(Text, Text, Text)> = [("-", form.before, form.after), ("", "", ""), ("", "+", "")]
   if form.after == "-" { ways.push(("", "", "+")) }
+  if form.after.ends_with("R") {
+    for word in ["CR", "Cr", "cR", "cr", "DR", "Dr", "dR", "dr"] {
+      ways.push((if form.after == " {word.upper_ascii()}" { "-" } else { "" }, "", word))
+    }
+  }
+
   plain = text.replace("\u{2212}", "-")
   for (sign, before, after) in ways {
     unsigned = plain.strip_prefix(before)?.strip_suffix(after) else continue
@@ -95,13 +101,30 @@ fn joined(pieces: [Text], most: Size) -> List<Text> {
   all
 }
 
+fn pattern(text: Str) -> NumberConvention {
+  NumberConvention.read(text) else panic("a valid pattern")
+}
+
+// The usual 27, and the 18 with CR and DR.
+fn without_unit() -> List<NumberConvention> {
+  usual = NumberConvention.usual()
+  usual + usual
+    .filter(each => each.negative is :trailing_minus)
+    .flat_map(each => [" DR", " CR"].map(word => pattern("{each}".replace("-", word))))
+}
+
+test "any few digits, signs and letters of CR and DR are read as the model reads them" {
+  pieces: List<Text> = ["1", ".", " ", "-", "+", "CR", "dr", "D", "R"]
+  expect_as_model(joined(pieces, 4), each(without_unit()))
+}
+
 test "any few digits, marks and signs are read as the model reads them" {
   pieces: List<Text> = ["0", "1", "250", ",", ".", " ", "'", "-", "+", "(", ")"]
-  expect_as_model(joined(pieces, 4), each(NumberConvention.usual()))
+  expect_as_model(joined(pieces, 4), each(without_unit()))
 }
 
 test "groups of every size are read as the model reads them, whatever marks are between them" {
-  convention = each(NumberConvention.usual())
+  convention = each(without_unit())
   form = form_of(convention)
   own_mark = form.groups.replace("#", "").first_bytes(1) + ""
   groups: List<Text> = ["", "0", "7", "00", "34", "012", "500", "6789"]
@@ -124,7 +147,7 @@ fn strays() -> List<Text> {
 }
 
 test "a number with any one character added, changed or dropped is read as the model reads it" {
-  convention = each(NumberConvention.usual())
+  convention = each(without_unit())
   form = form_of(convention)
   others = strays()
   for whole in ["5", written_groups(4, form.groups), written_groups(7, form.groups)] {
