@@ -10,6 +10,7 @@ import ./disputes
 import ./elimination
 import ./findings
 import ./number_conventions
+import ./units
 
 pub trait Convention = convention.Convention
 pub type Flaw = convention.Flaw
@@ -25,6 +26,9 @@ pub type NumberConvention = number_conventions.NumberConvention
 pub type DecimalMark = number_conventions.DecimalMark
 pub type Grouping = number_conventions.Grouping
 pub type NegativeStyle = number_conventions.NegativeStyle
+pub type Unit = units.Unit
+pub type Side = units.Side
+pub type InvalidUnit = units.InvalidUnit
 
 pub type Findings<C: Convention> = findings.Findings<C>
 pub type Verdict = findings.Verdict

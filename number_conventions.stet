@@ -5,6 +5,7 @@ part number_grammar
 import decimal { Unbounded }
 import unicode
 import ./convention { Convention, Flaw }
+import ./units { InvalidUnit, Unit, strip_unit }
 
 pub table DecimalMark | mark: Str {
   point               | "."
@@ -41,9 +42,13 @@ table Grouping.is_mark(self, c: Char) -> Bool {
 
 const true_minus = "\u{2212}"
 
-// One way to write a number, such as -#,###.## or (#.###,##).
-pub data NumberConvention { decimal_mark: DecimalMark, grouping: Grouping, negative: NegativeStyle }
-  where marks_differ(decimal_mark, grouping)
+// One way to write a number, such as -#,###.## or (#.###,##€).
+pub data NumberConvention {
+  decimal_mark: DecimalMark,
+  grouping: Grouping,
+  negative: NegativeStyle,
+  unit: Unit? = none,
+} where marks_differ(decimal_mark, grouping)
 
 table marks_differ(decimal_mark: DecimalMark, grouping: Grouping) -> Bool {
   :point | :point            => false
@@ -53,38 +58,59 @@ table marks_differ(decimal_mark: DecimalMark, grouping: Grouping) -> Bool {
 
 NumberConvention is Shown {
   fn text(self) -> Text {
-    "{@negative.before}{@grouping.pattern}{@decimal_mark.mark}##{@negative.after}"
+    var amount = "{@grouping.pattern}{@decimal_mark.mark}##"
+    if @unit is some(unit) {
+      amount = if unit.side is :before { unit.symbol + amount } else { amount + unit.symbol }
+    }
+
+    "{@negative.before}{amount}{@negative.after}"
   }
 }
 
 // Reads a pattern as a convention prints it.
 pub NumberConvention is FromText {
   fn read(text: Str) -> NumberConvention? {
-    try every_style().first_where(each => "{each}" == text)
+    before = text.cut('#').0.trim_start_chars(ascii_set("-("))
+    after = (try text.cut_last('#').1).cut_in(ascii_set("-) ")).0
+    symbol = before + after
+    conventions = if symbol.is_empty() {
+      every_style(none)
+    } else {
+      NumberConvention.with_unit(symbol) catch _ { return none }
+    }
+
+    try conventions.first_where(each => "{each}" == text)
   }
 }
 
-// The conventions that have no CR or DR.
+const usual_styles: List<NegativeStyle> = [:leading_minus, :trailing_minus, :parentheses]
+
+// The 27 conventions that have no unit, CR or DR.
 pub fn NumberConvention.usual() -> List<NumberConvention> {
   claim every each: NumberConvention {
-    result.has(each) == (each.negative is not :trailing_dr | :trailing_cr)
+    result.has(each) == (each.unit is none and each.negative is not :trailing_dr | :trailing_cr)
   }
 
-  in_styles([:leading_minus, :trailing_minus, :parentheses])
+  in_styles(usual_styles, none)
 }
 
-fn every_style() -> List<NumberConvention> {
-  NumberConvention.usual() + in_styles([:trailing_dr, :trailing_cr])
+// The 90 conventions that have this unit: the 45 with it before the digits, and then after.
+pub fn NumberConvention.with_unit(symbol: Str) -> List<NumberConvention> fails InvalidUnit {
+  every_style(Unit.new(symbol, :before)) + every_style(Unit.new(symbol, :after))
+}
+
+fn every_style(unit: Unit?) -> List<NumberConvention> {
+  in_styles(usual_styles, unit) + in_styles([:trailing_dr, :trailing_cr], unit)
 }
 
 // Each of the nine pairs of marks, in each of these styles.
-fn in_styles(styles: [NegativeStyle]) -> List<NumberConvention> {
+fn in_styles(styles: [NegativeStyle], unit: Unit?) -> List<NumberConvention> {
   var all = List<NumberConvention>()
   for decimal_mark in DecimalMark.all {
     for grouping in Grouping.all {
       if not marks_differ(decimal_mark, grouping) { continue }
       for negative in styles {
-        all.push(NumberConvention { decimal_mark, grouping, negative })
+        all.push(NumberConvention { decimal_mark, grouping, negative, unit })
       }
     }
   }
@@ -92,27 +118,56 @@ fn in_styles(styles: [NegativeStyle]) -> List<NumberConvention> {
   all
 }
 
+// Where an entry has its unit: $-5, -$5 or -5. With no sign, the first two are the same.
+type Layout = unit_outside | unit_inside | no_unit
+
 pub NumberConvention is Convention {
   Value = Unbounded
 
   fn parse(self, text: Str) -> Unbounded fails Flaw {
     claim never panics
-    claim succeeds == is_number(self, text)
-    claim if succeeds { Unbounded.read(plain_text(self, text)) == result }
+    claim succeeds == (layout_of(self, text) is not none)
+    claim if succeeds and layout_of(self, text) is some(layout) {
+      Unbounded.read(plain_text(self, text, layout)) == result
+    }
 
-    plain = plain_text(self, text)
-    proof plain_form_is_read(self, text, plain)
+    (layout, plain) = find_layout(self, text)
+    proof plain_form_is_read(self, text, layout, plain)
     Unbounded.read(plain) else panic("only a sign, digits and a point are left")
   }
 }
 
-// Rewrites a number as an optional minus, digits, a point and more digits.
-fn plain_text(convention: NumberConvention, text: Str) -> Text fails Flaw {
-  claim succeeds == is_number(convention, text)
-  claim if succeeds { result.bytes == plain_form(convention, text) }
+// Returns the layout in which the text is a number, and its plain text. Each has to be tried, since
+// a unit can look like a sign: 5 IDR doesn't end in the sign DR, and 5 DR doesn't end in the unit
+// R.
+fn find_layout(convention: NumberConvention, text: Str) -> (Layout, Text) fails Flaw {
+  claim succeeds == (layout_of(convention, text) is not none)
+  claim if succeeds {
+    layout_of(convention, text) == result.0 and plain_text(convention, text, result.0) == result.1
+  }
 
-  (sign, unsigned) = split_sign(text, convention.negative)
-  (whole, after_mark) = unicode.trim(unsigned).cut_text(convention.decimal_mark.mark)
+  if convention.unit is none { return (:no_unit, plain_text(convention, text, :no_unit)) }
+
+  var flaw = Flaw.wrong_shape
+  for layout in Layout.all {
+    plain = plain_text(convention, text, layout) catch found {
+      if found is not :wrong_shape { flaw = found }
+      continue
+    }
+
+    return (layout, plain)
+  }
+
+  fail flaw
+}
+
+// Rewrites a number as an optional minus, digits, a point and more digits.
+fn plain_text(convention: NumberConvention, text: Str, layout: Layout) -> Text fails Flaw {
+  claim succeeds == is_number(convention, text, layout)
+  claim if succeeds { result.bytes == plain_form(convention, text, layout) }
+
+  (sign, digits) = split_amount(convention, text, layout) else fail Flaw.wrong_shape
+  (whole, after_mark) = digits.cut_text(convention.decimal_mark.mark)
   fraction = after_mark else ""
   if whole.is_empty() and fraction.is_empty() { fail Flaw.wrong_shape }
   if not fraction.bytes.all(byte => byte.is_digit()) { fail Flaw.wrong_shape }
@@ -125,6 +180,21 @@ fn plain_text(convention: NumberConvention, text: Str) -> Text fails Flaw {
   plain.push('.')
   plain.add(fraction)
   plain
+}
+
+// Returns "-" or "", and the text without its sign and unit, or none if it isn't in this layout.
+fn split_amount(convention: NumberConvention, text: Str, layout: Layout) -> (Str, Str)? {
+  from text
+
+  outer = if layout is :unit_outside { try strip_unit(text, try convention.unit) } else { text }
+  (sign, unsigned) = split_sign(outer, convention.negative)
+  inner = unicode.trim(unsigned)
+  match layout {
+    :unit_outside => (sign, inner)
+    :unit_inside => (sign, try strip_unit(inner, try convention.unit))
+    :no_unit if convention.unit is some(unit) and unit.is_required() => none
+    :no_unit => (sign, inner)
+  }
 }
 
 // Returns "-" or "", and the text without its sign. A sign of another style stays in the text.

@@ -94,8 +94,87 @@ test "no digit is lost from a long number" {
 
 test "every convention is read back from its pattern" {
   expect NumberConvention.usual().size == 27
-  for convention in every_style() { expect pattern("{convention}") == convention }
+  for convention in every_style(none) { expect pattern("{convention}") == convention }
   expect NumberConvention.read("-#,###,##") is none
+}
+
+test "the sign may be inside or outside the unit, with or without space" {
+  expect number("-$####.##", each("-$5", "$-5", "- $ 5", "$\u{a0}\u{2212} 5")) == "-5"
+  expect number("($####.##)", each("($5)", "$(5)", "$ ( 5 )")) == "-5"
+  expect number("####.##€-", each("5- €", "5 €-")) == "-5"
+  expect number("####.##USD CR", each("5 USD CR", "5 CR USD", "5USDcr")) == "-5"
+  expect number(
+    "-$####.##",
+    each("-$-5", "+$-5", "$$5", "$-$5", "5$", "$", "$5."),
+  ) fails :wrong_shape
+  expect number("-USD####.##", "usd 5") fails :wrong_shape
+  expect number("-$#,###.##", each("$1,25", "-$1,25", "1,25")) fails :misplaced_grouping
+}
+
+test "any unit but % may be left out, and none scales a value" {
+  expect number("-$####.##", "-5") == "-5"
+  expect number("-####.##%", "4.5%") == "4.5"
+  expect number(each("-####.##%", "-%####.##"), "0.05") fails :wrong_shape
+}
+
+test "a decimal mark can't directly follow a letter" {
+  expect number("-$####.##", "$.50") == "0.5" and number("-R$####,##", "R$,50") == "0.5"
+  expect number("-kr####.##", each("kr .50", "kr+.50")) == "0.5"
+  unit = each("kr", "zł", "Kc\u{30c}", "रु")
+  expect number("-{unit}####.##", each("{unit}.500", "-{unit}.500")) fails :wrong_shape
+  expect number("-{unit}####,##", "{unit},50") fails :wrong_shape
+}
+
+test "a unit isn't taken for CR or DR, nor they for a unit" {
+  unit = each("IDR", "R", "D", "CRC", "SCR", "DRDR")
+  expect number("####.##{unit} DR", each("5 {unit}", "5{unit}CR", "5CR{unit}", "5 CR")) == "5"
+  expect number("####.##{unit} DR", each("5{unit}DR", "5DR{unit}", "5 DR")) == "-5"
+}
+
+test "a unit has 90 conventions, and each is read back from its pattern" {
+  unit = each("$", "Kč", "Rs.", "kg", "%", "IDR", "R", "m/s", "a|b")
+  all = NumberConvention.with_unit(unit)
+  expect all.size == 90 and Set.of(all).size == 90
+  expect [0, 26, 27, 28, 45, 46, 89].map(at => "{all[at]}") == [
+    "-{unit}####.##",
+    "({unit}#'###,##)",
+    "{unit}####.## DR",
+    "{unit}####.## CR",
+    "-####.##{unit}",
+    "####.##{unit}-",
+    "#'###,##{unit} CR",
+  ]
+  for convention in all { expect pattern("{convention}") == convention }
+}
+
+test "a unit that could be taken for a part of a number is refused" {
+  unit = each(
+    "",
+    "m2",
+    "dr",
+    "CR",
+    "cR",
+    ".x",
+    "US $",
+    "a\u{a0}",
+    "a\n",
+    "#",
+    "a+",
+    "a-b",
+    "\u{2212}",
+    "a(",
+    ")a",
+    "a,",
+    "'",
+    "\u{2019}",
+  )
+  expect NumberConvention.with_unit(unit) fails InvalidUnit { .. }
+  expect unit.is_empty() or NumberConvention.read("-{unit}####.##") is none
+}
+
+test "only what a convention prints is a pattern" {
+  text = each("", "$", "#", "$-####.##", "-$ ####.##", "-$####.##€", "####.##IDR", "####.## dr")
+  expect NumberConvention.read(text) is none
 }
 
 fn grouped(digits: Str, grouping: Grouping) -> Text {
@@ -124,7 +203,7 @@ test "a number that's written in a convention is read back" (
 ) {
   digits = if fraction is some(n) { n.zero_pad(3) } else { "" }
   expected = Unbounded.read("{if is_negative { "-" } else { "" }}{whole}.{digits}0")
-  for convention in every_style() {
+  for convention in every_style(none) {
     var text = grouped("{whole}", convention.grouping)
     if fraction is not none {
       text.add("{if convention.decimal_mark is :point { "." } else { "," }}{digits}")

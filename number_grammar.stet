@@ -3,18 +3,25 @@
 
 part of number_conventions
 
+// Returns none if the text isn't a number in any layout.
+spec fn layout_of(convention: NumberConvention, text: Str) -> Layout? {
+  if is_number(convention, text, :unit_outside) { return :unit_outside }
+  if is_number(convention, text, :unit_inside) { return :unit_inside }
+  if is_number(convention, text, :no_unit) { :no_unit } else { none }
+}
+
 // The whole part can be empty only before a decimal mark, and what follows that mark never can.
-spec fn is_number(convention: NumberConvention, text: Str) -> Bool {
-  (whole, fraction) = sides_of(convention, text)
+spec fn is_number(convention: NumberConvention, text: Str, layout: Layout) -> Bool {
+  (whole, fraction) = sides_of(convention, text, layout)
   (fraction else whole).size > 0
     and is_whole_part(whole.chars.remaining(), convention.grouping)
     and every byte in (fraction else "") { '0' <= byte <= '9' }
 }
 
 // The number with every one of its digits, in order, and with no mark but a minus and a point.
-spec fn plain_form(convention: NumberConvention, text: Str) -> [u8] {
-  (whole, fraction) = sides_of(convention, text)
-  sign: [u8] = if without_minus(text, convention.negative) is none { [] } else { ['-'] }
+spec fn plain_form(convention: NumberConvention, text: Str, layout: Layout) -> [u8] {
+  (whole, fraction) = sides_of(convention, text, layout)
+  sign: [u8] = if has_minus(convention, text, layout) { ['-'] } else { [] }
   sign + digits_in(whole.chars.remaining()) + ['.'] + (fraction else "")
 }
 
@@ -23,9 +30,42 @@ spec fn digits_in(chars: [Char]) -> [u8] {
 }
 
 // What's before the first decimal mark, and what's after it if there is one.
-spec fn sides_of(convention: NumberConvention, text: Str) -> (Str, Str?) {
-  unsigned = unicode.trim(without_sign(text, convention.negative))
-  unsigned.cut_text(if convention.decimal_mark is :point { "." } else { "," })
+spec fn sides_of(convention: NumberConvention, text: Str, layout: Layout) -> (Str, Str?) {
+  digits = bare_digits(convention, text, layout) else return ("", none)
+  digits.cut_text(if convention.decimal_mark is :point { "." } else { "," })
+}
+
+// What's left without the sign and the unit. Any unit but % may be left out.
+spec fn bare_digits(convention: NumberConvention, text: Str, layout: Layout) -> Str? {
+  (style, unit) = (convention.negative, convention.unit)
+  match layout {
+    :unit_outside => unicode.trim(without_sign(try without_unit(text, unit), style))
+    :unit_inside => without_unit(unicode.trim(without_sign(text, style)), unit)
+    :no_unit if unit is some(needed) and needed.symbol == "%" => none
+    :no_unit => unicode.trim(without_sign(text, style))
+  }
+}
+
+spec fn has_minus(convention: NumberConvention, text: Str, layout: Layout) -> Bool {
+  signed = if layout is :unit_outside {
+    without_unit(text, convention.unit) else text
+  } else {
+    text
+  }
+
+  without_minus(signed, convention.negative) is not none
+}
+
+// Returns none unless the text has the unit on its side. No mark can directly follow a letter.
+spec fn without_unit(text: Str, unit: Unit?) -> Str? {
+  wanted = try unit
+  if wanted.side is :after { return unicode.trim(try text.strip_suffix(wanted.symbol)) }
+  rest = try text.strip_prefix(wanted.symbol)
+  if rest.bytes is ['.' | ',', ..] and units.ends_in_letter(wanted.symbol) {
+    none
+  } else {
+    unicode.trim(rest)
+  }
 }
 
 // Returns none unless the text is marked as negative in this style.
@@ -105,12 +145,13 @@ proof fn group_fits(chars: [Char], grouping: Grouping, mark_at: Int, digits: Int
 }
 
 // The decimal library takes a plain form for the same sign and digits, with no exponent.
-proof fn plain_form_is_read(convention: NumberConvention, text: Str, plain: Str) {
-  spec whole = digits_in(sides_of(convention, text).0.chars.remaining())
-  spec fraction = sides_of(convention, text).1 else ""
-  spec is_negative = without_minus(text, convention.negative) is not none
+proof fn plain_form_is_read(convention: NumberConvention, text: Str, layout: Layout, plain: Str) {
+  spec whole = digits_in(sides_of(convention, text, layout).0.chars.remaining())
+  spec fraction = sides_of(convention, text, layout).1 else ""
+  spec is_negative = has_minus(convention, text, layout)
 
-  require is_number(convention, text) and plain.bytes == plain_form(convention, text)
+  require is_number(convention, text, layout)
+    and plain.bytes == plain_form(convention, text, layout)
 
   claim decimal.split(plain) is some(parts)
     and parts.is_negative == is_negative
@@ -118,7 +159,7 @@ proof fn plain_form_is_read(convention: NumberConvention, text: Str, plain: Str)
     and parts.fraction == fraction
     and parts.exponent == 0
 
-  spec chars = sides_of(convention, text).0.chars.remaining()
+  spec chars = sides_of(convention, text, layout).0.chars.remaining()
   prove if chars.size > 0 { chars[0] is '0'..='9' and whole.size > 0 }
   splits(plain, if is_negative { ['-'] } else { [] }, whole, fraction)
 }

@@ -62,8 +62,8 @@ fn unsigned_model(sign: Str, text: Str, form: Form) -> Text? {
   if shortest == "0" { shortest } else { sign + shortest }
 }
 
-// Tries each way that the text could be signed.
-fn model(text: Str, form: Form) -> Text? {
+// Each way that a number can be signed: what that means, and what's written before and after it.
+fn signs_of(form: Form) -> List<(Text, Text, Text)> {
   var ways: List<(Text, Text, Text)> = [("-", form.before, form.after), ("", "", ""), ("", "+", "")]
   if form.after == "-" { ways.push(("", "", "+")) }
   if form.after.ends_with("R") {
@@ -72,8 +72,12 @@ fn model(text: Str, form: Form) -> Text? {
     }
   }
 
+  ways
+}
+
+fn model(text: Str, form: Form) -> Text? {
   plain = text.replace("\u{2212}", "-")
-  for (sign, before, after) in ways {
+  for (sign, before, after) in signs_of(form) {
     unsigned = plain.strip_prefix(before)?.strip_suffix(after) else continue
     if unsigned_model(sign, unicode.trim(unsigned), form) is some(number) { return number }
   }
@@ -173,4 +177,54 @@ test "no number is read from an entry that has a point or a comma with no digit 
   found = conventions.numbers(batch, allowed_bad: batch.size)
   expect found.survivors.size == 27
   for index, outcome in found.outcomes { expect (batch[index], outcome) == (batch[index], :bad) }
+}
+
+// Takes each pair off the ends of the text in turn. A mark that's left mustn't touch a letter.
+fn peeled(text: Str, layers: [(Text, Text)]) -> Text? {
+  var rest: Text = text
+  for (before, after) in layers {
+    inner = try rest.strip_prefix(before)?.strip_suffix(after)
+    follows_letter = before.char_list().last() is some(c) and unicode.is_letter(c)
+    if follows_letter and (inner.starts_with(".") or inner.starts_with(",")) { return none }
+    rest = unicode.trim(inner) + ""
+  }
+
+  rest
+}
+
+// Every value that the text could have, with the unit outside the sign, inside it or left out.
+fn unit_model(
+  text: Str,
+  form: Form,
+  signs: [(Text, Text, Text)],
+  unit: (Text, Text),
+) -> List<Text> {
+  var values = List<Text>()
+  for (sign, before, after) in signs {
+    var ways: List<List<(Text, Text)>> = [[unit, (before, after)], [(before, after), unit]]
+    if unit.0 + unit.1 != "%" { ways.push([(before, after)]) }
+    for layers in ways {
+      digits = peeled(text, layers) else continue
+      if unsigned_model(sign, digits, form) is some(value) { values.push_unique(value) }
+    }
+  }
+
+  values
+}
+
+test "any few digits, signs and units are read as the model reads them, and in one way at most" {
+  bare = each("-#,###.##", "#.###,##-", "(# ###.##)", "####.## DR", "#'###.## CR")
+  symbol: Text = each("$", "%", "kr", "Rs.", "R", "IDR")
+  unit: (Text, Text) = if each(true, false) { (symbol, "") } else { ("", symbol) }
+  form = form_of(pattern(bare))
+  signs = signs_of(form)
+  convention =
+    pattern("{form.before}{unit.0}{form.groups}{form.decimal_mark}##{unit.1}{form.after}")
+  var pieces: List<Text> = ["250", ".", " ", "-", "+", symbol]
+  pieces.append(if bare.ends_with("R") { ["DR", "cr"] } else { ["(", ")"] })
+  for padded in joined(pieces, 4) {
+    text = unicode.trim(padded)
+    actual: List<Text> = ["{convention.parse(text)}"] catch _ { [] }
+    expect (convention, text, actual) == (convention, text, unit_model(text, form, signs, unit))
+  }
 }
