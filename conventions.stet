@@ -9,6 +9,7 @@ import ./date_conventions
 import ./disputes
 import ./elimination
 import ./findings
+import ./number_candidates { candidates_for }
 import ./number_conventions
 import ./units
 
@@ -50,13 +51,21 @@ pub fn dates(
   findings.examine(batch, allowed_bad, candidates)
 }
 
-// The same for numbers. Their values are exact, and are of type `decimal.Unbounded`.
+// The same for numbers. Their values are exact, and are of type `decimal.Unbounded`. If no
+// candidates are passed, it tries the usual ones, and those for the batch's known units, CR and DR.
 pub fn numbers(
   take batch: List<Text>,
   allowed_bad: Size = 0,
-  candidates: [NumberConvention] = NumberConvention.usual(),
+  candidates: [NumberConvention]? = none,
 ) -> Findings<NumberConvention> {
-  claim findings.follows_from(result, old batch, allowed_bad, candidates)
+  claim findings.follows_from(
+    result,
+    old batch,
+    allowed_bad,
+    candidates else candidates_for(old batch),
+  )
 
-  findings.examine(batch, allowed_bad, candidates)
+  if candidates is some(passed) { return findings.examine(batch, allowed_bad, passed) }
+  chosen = candidates_for(batch)
+  findings.examine(batch, allowed_bad, chosen)
 }

@@ -74,7 +74,7 @@ pub NumberConvention is FromText {
     after = (try text.cut_last('#').1).cut_in(ascii_set("-) ")).0
     symbol = before + after
     conventions = if symbol.is_empty() {
-      every_style(none)
+      conventions_with(none)
     } else {
       NumberConvention.with_unit(symbol) catch _ { return none }
     }
@@ -96,11 +96,13 @@ pub fn NumberConvention.usual() -> List<NumberConvention> {
 
 // The 90 conventions that have this unit: the 45 with it before the digits, and then after.
 pub fn NumberConvention.with_unit(symbol: Str) -> List<NumberConvention> fails InvalidUnit {
-  every_style(Unit.new(symbol, :before)) + every_style(Unit.new(symbol, :after))
+  conventions_with(Unit.new(symbol, :before)) + conventions_with(Unit.new(symbol, :after))
 }
 
-fn every_style(unit: Unit?) -> List<NumberConvention> {
-  in_styles(usual_styles, unit) + in_styles([:trailing_dr, :trailing_cr], unit)
+// The 45 conventions that have this unit, or just the first 27.
+pub fn conventions_with(unit: Unit?, with_cr_and_dr: Bool = true) -> List<NumberConvention> {
+  usual = in_styles(usual_styles, unit)
+  if with_cr_and_dr { usual + in_styles([:trailing_dr, :trailing_cr], unit) } else { usual }
 }
 
 // Each of the nine pairs of marks, in each of these styles.

@@ -94,7 +94,7 @@ test "no digit is lost from a long number" {
 
 test "every convention is read back from its pattern" {
   expect NumberConvention.usual().size == 27
-  for convention in every_style(none) { expect pattern("{convention}") == convention }
+  for convention in conventions_with(none) { expect pattern("{convention}") == convention }
   expect NumberConvention.read("-#,###,##") is none
 }
 
@@ -203,7 +203,7 @@ test "a number that's written in a convention is read back" (
 ) {
   digits = if fraction is some(n) { n.zero_pad(3) } else { "" }
   expected = Unbounded.read("{if is_negative { "-" } else { "" }}{whole}.{digits}0")
-  for convention in every_style(none) {
+  for convention in conventions_with(none) {
     var text = grouped("{whole}", convention.grouping)
     if fraction is not none {
       text.add("{if convention.decimal_mark is :point { "." } else { "," }}{digits}")

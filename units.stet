@@ -55,3 +55,38 @@ pub fn ends_in_letter(text: Str) -> Bool {
   last = text.chars.next_back() else return false
   unicode.is_letter(last) or unicode.category(last) is :nonspacing_mark | :spacing_mark
 }
+
+// None begins or ends with CR, DR or a point, which `markings_of` relies on.
+const known_symbols = [
+  "$", "€", "£", "¥", "₹", "R$", "kr", "zł", "USD", "EUR", "GBP", "CHF", "JPY", "INR", "CAD", "AUD",
+  "%",
+]
+
+const digits = ascii_set("0123456789")
+
+pub data Markings { unit: Unit?, has_cr_or_dr: Bool }
+
+// Says which known unit the text has if it's a number, and whether it has CR or DR. This only looks
+// outside the digits, to save trying every unit on every entry, so a convention has to confirm it.
+// Returns none if the text has no digit, or has something else there.
+pub fn markings_of(text: Str) -> Markings? {
+  before = unicode.trim_where(text[..try text.find_in(digits)], c => is_reserved(c) or c == '.')
+  tail =
+    unicode.trim_where(unicode.split_suffix_where(text, c => c is not '0'..='9').1, is_reserved)
+  unsigned = strip_cr_or_dr(tail)
+  after = unicode.trim(unsigned else tail)
+  has_cr_or_dr = unsigned is not none
+
+  if before.is_empty() and after.is_empty() { return Markings { unit: none, has_cr_or_dr } }
+  if not before.is_empty() and not after.is_empty() { return none }
+  (symbol, side) = if after.is_empty() { (before, Side.before) } else { (after, Side.after) }
+  if not known_symbols.has(symbol) { return none }
+  Markings { unit: Unit { symbol, side }, has_cr_or_dr }
+}
+
+// Takes CR or DR off either end of the text.
+fn strip_cr_or_dr(text: Str) -> Str? {
+  (start, end) = (text.first_bytes(2), text.last_bytes(2))
+  if is_cr_or_dr(end) { return text.strip_suffix(end) }
+  if is_cr_or_dr(start) { text.strip_prefix(start) } else { none }
+}

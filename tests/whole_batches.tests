@@ -1,5 +1,5 @@
 // Generated batches, drawn from entries that are often ambiguous, through the public calls.
-import conventions { Convention, Findings, dates, numbers }
+import conventions { Convention, Findings, NumberConvention, dates, numbers }
 
 const date_entries: List<Text> = [
   "03/04/05", "03/03/04", "03/04/03", "05/05/05", "25/04/24", "04/25/24", "99/12/31", "03/04",
@@ -81,6 +81,16 @@ test "the order of a batch doesn't matter" (picks: List<Pick>, allowed: Allowanc
   backward = numbers(batch.reversed(), allowed)
   expect forward.survivors == backward.survivors
   expect forward.outcomes == backward.outcomes.reversed()
+}
+
+test "a batch with no unit, CR or DR gets just the usual candidates" (
+  picks: List<Pick>,
+  allowed: Allowance,
+) {
+  batch = drawn(number_entries, picks)
+  (found, usual) = (numbers(batch, allowed), numbers(batch, allowed, NumberConvention.usual()))
+  expect found.survivors == usual.survivors and found.rejected == usual.rejected
+  expect found.outcomes == usual.outcomes and found.report() == usual.report()
 }
 
 test "any text at all can be examined, with any allowance" (batch: List<Text>) {

@@ -1,0 +1,24 @@
+// Chooses the candidates for a batch of numbers, when the caller passes none.
+import ./convention { flaw_in }
+import ./number_conventions { NumberConvention, conventions_with }
+import ./units { Unit, markings_of }
+
+// The usual conventions, then those with CR and DR if a number has one, and then all of these again
+// for each known unit that a number has.
+pub fn candidates_for(batch: [Text]) -> List<NumberConvention> {
+  var seen_units: List<Unit?> = [none], has_cr_or_dr = false
+  for entry in batch {
+    markings = markings_of(entry) else continue
+    is_new = not seen_units.has(markings.unit) or (markings.has_cr_or_dr and not has_cr_or_dr)
+    if is_new and is_number_with(markings.unit, entry) {
+      seen_units.push_unique(markings.unit)
+      has_cr_or_dr = has_cr_or_dr or markings.has_cr_or_dr
+    }
+  }
+
+  seen_units.flat_map(unit => conventions_with(unit, has_cr_or_dr))
+}
+
+fn is_number_with(unit: Unit?, entry: Str) -> Bool {
+  conventions_with(unit).any(each => flaw_in(each, entry) is none)
+}

@@ -1,0 +1,221 @@
+// Batches of amounts with a currency, a percent sign, or CR and DR, through the public calls.
+import conventions { Convention, Findings, NumberConvention, numbers }
+
+fn pattern(text: Str) -> NumberConvention {
+  NumberConvention.read(text) else panic("a valid pattern")
+}
+
+fn survivors(found: Findings<NumberConvention>) -> List<Text> {
+  found.survivors.map(each => "{each}")
+}
+
+fn shown(values: [any Shown?]) -> List<Text> {
+  values.map(each => if each is some(value) { "{value}" } else { "-" })
+}
+
+fn outcomes(found: Findings<NumberConvention>) -> List<Text> {
+  found.outcomes.map(outcome => match outcome {
+    :converted(value) => "{value}"
+    :disputed => "disputed"
+    :bad => "bad"
+    :blank => "blank"
+  })
+}
+
+test "dollars settle, wherever their sign is and though one has no unit" {
+  found = numbers(["$1,250", "-$234,567.80", "$-.50", "980"])
+  expect shown(found.values()) == ["1250", "-234567.8", "-0.5", "980"]
+  expect survivors(found) == ["-$#,###.##"] and found.rejected.size == 53
+}
+
+test "euros settle with their unit after them" {
+  found = numbers(["1.250 €", "(2.400,50\u{a0}€)", "(3)€"])
+  expect shown(found.values()) == ["1250", "-2400.5", "-3"]
+  expect survivors(found) == ["(#.###,##€)"]
+}
+
+test "a dollar sign doesn't say what a comma means" {
+  found = numbers(["$1,250", "$980"])
+  expect found.verdict() == :ambiguous and found.survivors.size == 18
+  expect shown(found.readings(0).map(each => each.value)) == ["1250", "1.25"]
+  expect outcomes(found) == ["disputed", "980"]
+}
+
+test "a euro among dollars leaves a batch unexplained" {
+  found = numbers(["$5.00", "€6.00", "$7.00"])
+  expect found.verdict() == :unexplained and found.rejected.size == 81
+  expect found.closest() == pattern("-$####.##")
+}
+
+test "a euro among dollars is a bad entry, if one is allowed" {
+  found = numbers(["$5.00", "€6.00", "$7.00"], allowed_bad: 1)
+  expect shown(found.values()) == ["5", "-", "7"] and found.survivors.size == 15
+}
+
+test "a batch has its unit on one side" { expect numbers(["€5", "5 €"]).verdict() == :unexplained }
+
+test "two units that are both within the allowance stay in dispute" {
+  found = numbers(["$5.00", "€6.00", "7.00"], allowed_bad: 1)
+  expect found.verdict() == :ambiguous and found.survivors.size == 30
+  expect outcomes(found) == ["disputed", "disputed", "7"]
+}
+
+test "a heading that's only a unit adds no candidates" {
+  found = numbers(["12.50", "7.25", "USD"], allowed_bad: 1)
+  expect shown(found.values()) == ["12.5", "7.25", "-"]
+  expect found.survivors.size == 15 and found.rejected.size == 12
+}
+
+test "which of CR and DR is negative is for the caller to say" {
+  found = numbers(["125,000.00 DR", "300.00 Cr", "45.10", "0.00 DR"])
+  expect found.verdict() == :ambiguous and found.rejected.size == 43
+  expect survivors(found) == ["#,###.## DR", "#,###.## CR"]
+  expect outcomes(found) == ["disputed", "disputed", "45.1", "0"]
+  expect shown(numbers(found.batch, candidates: [pattern("#,###.## DR")]).values())
+    == ["-125000", "300", "45.1", "0"]
+}
+
+test "an amount can have both a unit and CR or DR" {
+  found = numbers(["₹1,25,000.00 Dr", "₹300.00 Cr"])
+  expect found.verdict() == :ambiguous and found.rejected.size == 88
+  expect survivors(found) == ["₹#,##,###.## DR", "₹#,##,###.## CR"]
+}
+
+test "percentages aren't scaled" {
+  found = numbers(["4,5 %", "-0,25%", "100%"])
+  expect shown(found.values()) == ["4.5", "-0.25", "100"] and found.survivors.size == 4
+}
+
+test "a bare number among percentages is a bad entry" {
+  batch: List<Text> = ["5%", "0.05", "7%"]
+  expect numbers(batch).verdict() == :unexplained
+  expect shown(numbers(batch, allowed_bad: 1).values()) == ["5", "-", "7"]
+}
+
+test "a unit that isn't known is read only if its conventions are passed" {
+  crowns: List<Text> = ["1 250,50 Kč", "-80 Kč"]
+  expect numbers(crowns).verdict() == :unexplained and numbers(crowns).rejected.size == 27
+  found = numbers(crowns, candidates: NumberConvention.with_unit("Kč"))
+  expect shown(found.values()) == ["1250.5", "-80"] and survivors(found) == ["-# ###,##Kč"]
+
+  rupees = numbers(["Rs.500", "Rs. 1,25,000"], candidates: NumberConvention.with_unit("Rs."))
+  expect shown(rupees.values()) == ["500", "125000"]
+  expect shown(numbers(["5 IDR"], candidates: [pattern("####.##IDR DR")]).values()) == ["5"]
+}
+
+test "candidates that are passed are the only ones tried, even if they're the usual ones or none" {
+  candidates = each(NumberConvention.usual(), [])
+  found = numbers(["$5", "6 DR"], 0, candidates)
+  expect found.survivors.is_empty() and found.rejected.map(each => each.convention) == candidates
+}
+
+test "what isn't a number adds no candidates" {
+  found = numbers([
+    each(
+      "$",
+      "-$-5",
+      "($5",
+      "$5 USD",
+      "1$250",
+      "-5 DR",
+      "+5 CR",
+      "€ 5,-",
+      "5. €",
+      "kr.500",
+      "usd 5",
+      "INV001",
+      "5 IDR",
+    ),
+  ])
+  expect found.verdict() == :unexplained and found.rejected.size == 27
+}
+
+// Every candidate survives when every entry may be bad.
+fn tried(batch: [Text]) -> List<Text> { survivors(numbers(copy batch, batch.size)) }
+
+// The patterns that the candidates should have, for units that are written as in "$_" and "_€".
+fn expected(units: [Text], has_cr_or_dr: Bool) -> List<Text> {
+  marks = [
+    "####.##", "#,###.##", "# ###.##", "#'###.##", "#,##,###.##", "####,##", "#.###,##", "# ###,##",
+    "#'###,##",
+  ]
+
+  var patterns = List<Text>()
+  for unit in units {
+    forms = marks.map(form => unit.replace("_", form))
+    patterns.append(forms.flat_map(form => ["-{form}", "{form}-", "({form})"]))
+    if has_cr_or_dr {
+      patterns.append(forms.flat_map(form => ["{form} DR", "{form} CR"]))
+    }
+  }
+
+  patterns
+}
+
+test "units add their candidates in order of first appearance, and CR or DR adds to them all" {
+  batch: List<Text> = ["£", "$x5", "5 €", "", "$6", "7 €", "€8"]
+  expect tried(batch) == expected(["_", "_€", "$_", "€_"], false)
+  expect tried(batch + [each("9 cr", "$9 DR")]) == expected(["_", "_€", "$_", "€_"], true)
+}
+
+const known: List<Text> = [
+  "$", "€", "£", "¥", "₹", "R$", "kr", "zł", "USD", "EUR", "GBP", "CHF", "JPY", "INR", "CAD", "AUD",
+  "%",
+]
+
+test "each known unit is found on either side, however the number is signed and spaced" {
+  (symbol, space) = (each(known), each("", " \u{a0}"))
+  unit = each("{symbol}_", "_{symbol}")
+  signs = ["_", "-_", "\u{2212}_", "+_", "_-", "_\u{2212}", "_+", "(_)", "_CR", "_dr"]
+  for sign in signs {
+    for nested in [
+      unit.replace("_", "{space}{sign}{space}"),
+      sign.replace("_", "{space}{unit}{space}"),
+    ] {
+      for digits in ["5", "1 250,5", " .5", " ,5"] {
+        entry = nested.replace("_", "{space}{digits}{space}")
+        expect (entry, tried([entry])) == (entry, expected(["_", unit], sign is "_CR" | "_dr"))
+      }
+    }
+  }
+}
+
+// An entry is made from its parts, so that the tests below know its unit without reading it.
+data Written { unit: u8, sign: u8, digits: u8, is_unit_inside: Bool }
+
+const written_units = ["_", "$_", "$_", "R$_", "_$", "_R$", "_EUR", "_CAD", "_%", "_"]
+const written_signs = ["_", "_", "_", "-_", "(_)", "_ DR", "_cr", "_CR"]
+const written_digits = ["5", "0", "0.00", "1,250", "7.25", "x"]
+
+fn Written.unit_form(self) -> Str { written_units[@unit % 10] }
+fn Written.sign_form(self) -> Str { written_signs[@sign % 8] }
+
+fn Written.entry(self) -> Text {
+  form = if @is_unit_inside {
+    @sign_form().replace("_", @unit_form())
+  } else {
+    @unit_form().replace("_", @sign_form())
+  }
+
+  form.replace("_", written_digits[@digits % 6])
+}
+
+type Allowance = Int where 0 <= it <= 3
+
+test "units are never mixed, and the sign of CR or DR is never guessed" (
+  drawn: List<Written>,
+  allowed: Allowance,
+) {
+  for batch in drawn.chunks(each(2, 3, 5)) {
+    found = numbers(batch.map(each => each.entry()), allowed)
+    var carried = List<Text>()
+    for index, outcome in found.outcomes {
+      :converted(value) = outcome else continue
+      written = batch[index]
+      if written.sign_form().lower_ascii().ends_with("r") { expect value.int() == 0 }
+      if written.unit_form() != "_" { carried.push_unique(written.unit_form().replace("_", "")) }
+    }
+
+    expect carried.size <= 1
+  }
+}
