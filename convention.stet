@@ -14,6 +14,7 @@ pub table Flaw       | reason: Str {
   no_such_month      | "would have a month that doesn't exist"
   no_such_day        | "would have a day that its month doesn't have"
   misplaced_grouping | "would have a grouping mark out of place"
+  different_unit     | "has a different unit"
 }
 
 Flaw is Shown {

@@ -5,7 +5,7 @@ part number_grammar
 import decimal { Unbounded }
 import unicode
 import ./convention { Convention, Flaw }
-import ./units { InvalidUnit, Unit, strip_unit }
+import ./units { InvalidUnit, Unit, markings_of, strip_unit }
 
 pub table DecimalMark | mark: Str {
   point               | "."
@@ -133,10 +133,22 @@ pub NumberConvention is Convention {
       Unbounded.read(plain_text(self, text, layout)) == result
     }
 
-    (layout, plain) = find_layout(self, text)
+    (layout, plain) = find_layout(self, text) catch flaw {
+      fail if has_different_unit(self, text) { Flaw.different_unit } else { flaw }
+    }
+
     proof plain_form_is_read(self, text, layout, plain)
     Unbounded.read(plain) else panic("only a sign, digits and a point are left")
   }
+}
+
+// Says that the convention would read the text if it had another known unit in place of its own.
+fn has_different_unit(convention: NumberConvention, text: Str) -> Bool {
+  own = convention.unit else return false
+  other = markings_of(text)?.unit else return false
+  if other == own or other.side != own.side { return false }
+  _ = find_layout(NumberConvention { ..convention, unit: other }, text) catch _ { return false }
+  true
 }
 
 // Returns the layout in which the text is a number, and its plain text. Each has to be tried, since

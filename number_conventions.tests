@@ -131,6 +131,17 @@ test "a unit isn't taken for CR or DR, nor they for a unit" {
   expect number("####.##{unit} DR", each("5{unit}DR", "5DR{unit}", "5 DR")) == "-5"
 }
 
+test "an entry has a different unit only if that's all that's wrong with it" {
+  expect number("-$#,###.##", each("€6.00", "-R$1,250", "USD -5", "%5")) fails :different_unit
+  expect number("####.##Kč DR", each("5 zł", "5 EUR CR", "5 DR €")) fails :different_unit
+  expect number("-####.##%", "5 €") fails :different_unit
+  expect number(
+    "-$#,###.##",
+    each("5 €", "Kč5", "(€5)", "€1,25", "€5 DR", "$€5", "€", "kr.500"),
+  ) fails :wrong_shape
+  expect number("-#,###.##", "€6.00") fails :wrong_shape
+}
+
 test "a unit has 90 conventions, and each is read back from its pattern" {
   unit = each("$", "Kč", "Rs.", "kg", "%", "IDR", "R", "m/s", "a|b")
   all = NumberConvention.with_unit(unit)

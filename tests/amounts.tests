@@ -45,6 +45,7 @@ test "a euro among dollars leaves a batch unexplained" {
   found = numbers(["$5.00", "€6.00", "$7.00"])
   expect found.verdict() == :unexplained and found.rejected.size == 81
   expect found.closest() == pattern("-$####.##")
+  expect found.report().contains("with 1 bad entry:\n  #2 \"€6.00\" has a different unit\n")
 }
 
 test "a euro among dollars is a bad entry, if one is allowed" {
