@@ -6,6 +6,9 @@ pub trait Convention: Owned + Copy + Equal + Shown {
 
   // The text has no whitespace around it.
   parse(self, text: Str) -> Self.Value fails Flaw uses nothing
+
+  // The unit that's written in text which `parse` reads, if there is one.
+  unit_in(self, _text: Str) -> Text? uses nothing { none }
 }
 
 // Why a convention can't read an entry.

@@ -118,6 +118,26 @@ pub fn Findings.values(self) -> List<C.Value?> fails Unsettled {
   }
 }
 
+// Returns the unit that the converted entries carry, or none if none of them carries one.
+pub fn Findings.unit(self) -> Text? {
+  claim (result is none) == every index in 0..@batch.size { @converted_unit(index) is none }
+  claim result is none or any index in 0..@batch.size { @converted_unit(index) == result }
+
+  for index in 0..@batch.size {
+    if @converted_unit(index) is some(unit) { return unit }
+  }
+
+  none
+}
+
+// Every survivor reads a converted entry, so the first can say what unit it has.
+fn Findings.converted_unit(self, index: Size) -> Text? {
+  require index < @batch.size
+
+  if @outcomes[index] is not :converted(_) { return none }
+  @survivors[0].unit_in(unicode.trim(@batch[index]))
+}
+
 // Returns the index of each entry on which the survivors disagree.
 pub fn Findings.disputed(self) -> List<Size> {
   claim result == range_list(0, @batch.size).filter(index => @outcomes[index] is :disputed)

@@ -140,6 +140,15 @@ pub NumberConvention is Convention {
     proof plain_form_is_read(self, text, layout, plain)
     Unbounded.read(plain) else panic("only a sign, digits and a point are left")
   }
+
+  fn unit_in(self, text: Str) -> Text? {
+    claim (result is not none) == (layout_of(self, text) is some(:unit_outside | :unit_inside))
+    claim if result is some(symbol) { @unit is some(own) and own.symbol == symbol }
+
+    unit = try @unit
+    (layout, _) = find_layout(self, text) catch _ { return none }
+    if layout is :no_unit { none } else { unit.symbol }
+  }
 }
 
 // Says that the convention would read the text if it had another known unit in place of its own.

@@ -8,6 +8,7 @@ const names_per_line = 5
 // rejected convention. A list of entries is cut off after `max_listed`, and says how many are left.
 pub fn Findings.report(self, max_listed: Size = 10) -> Text {
   var lines: List<Text> = [@headline()]
+  if @unit() is some(unit) { lines.push("Unit: {spelled_out(unit)}") }
   if not @is_unreadable() {
     add_section(edit lines, "Surviving:", name_lines(@survivors, "  "))
   }
@@ -30,7 +31,8 @@ pub fn Findings.report(self, max_listed: Size = 10) -> Text {
     )
   } else if @closest() is some(convention) {
     bad = @bad_entries(convention)
-    title = "Closest is {convention}, with {bad.size.with_noun("bad entry", "bad entries")}:"
+    title =
+      "Closest is {name_of(convention)}, with {bad.size.with_noun("bad entry", "bad entries")}:"
     add_section(edit lines, title, listed(bad, max_listed, "  ", each => @flaw_line(each)))
   }
 
@@ -94,26 +96,31 @@ fn meaning<Value: Shown>(value: Value?) -> Text {
   if value is some(known) { "{known}" } else { "a bad entry" }
 }
 
-// An entry is outside text, which mustn't be able to add lines to the report or control a terminal.
-// Nor may it look like a good entry when it's bad for a character that can't be seen.
 fn quoted(entry: Str) -> Text {
-  var text = "\""
-  for c in entry.chars {
+  "\"" + spelled_out(entry.replace("\\", "\\\\").replace("\"", "\\\"")) + "\""
+}
+
+fn name_of<C: Convention>(convention: C) -> Text { spelled_out("{convention}") }
+
+// An entry or a unit is outside text, which mustn't be able to add lines to the report or control a
+// terminal. Nor may an entry look good when it's bad for a character that can't be seen.
+fn spelled_out(outside: Str) -> Text {
+  var text = ""
+  for c in outside.chars {
     if c.is_unsafe_to_print() or not unicode.is_printable(c) or unicode.is_default_ignorable(c) {
       text.add("\\u\{{Int(c).hex(1)}}")
     } else {
-      if c is '"' | '\\' { text.push('\\') }
       text.push_char(c)
     }
   }
 
-  text + "\""
+  text
 }
 
 // Patterns have commas and spaces in them, so bars separate them.
 fn name_lines<C: Convention>(conventions: [C], indent: Str) -> List<Text> {
   conventions.chunks(names_per_line)
-    .map(some_of => "{indent}{some_of.map(each => "{each}").join(" | ")}")
+    .map(some_of => "{indent}{some_of.map(each => name_of(each)).join(" | ")}")
 }
 
 fn listed<Item>(

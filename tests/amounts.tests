@@ -1,5 +1,5 @@
 // Batches of amounts with a currency, a percent sign, or CR and DR, through the public calls.
-import conventions { Convention, Findings, NumberConvention, numbers }
+import conventions { Convention, Findings, NumberConvention, dates, numbers }
 
 fn pattern(text: Str) -> NumberConvention {
   NumberConvention.read(text) else panic("a valid pattern")
@@ -26,6 +26,8 @@ test "dollars settle, wherever their sign is and though one has no unit" {
   found = numbers(["$1,250", "-$234,567.80", "$-.50", "980"])
   expect shown(found.values()) == ["1250", "-234567.8", "-0.5", "980"]
   expect survivors(found) == ["-$#,###.##"] and found.rejected.size == 53
+  expect found.unit() == "$"
+  expect found.report().lines()[1..4] == ["Unit: $", "", "Surviving:"]
 }
 
 test "euros settle with their unit after them" {
@@ -39,11 +41,13 @@ test "a dollar sign doesn't say what a comma means" {
   expect found.verdict() == :ambiguous and found.survivors.size == 18
   expect shown(found.readings(0).map(each => each.value)) == ["1250", "1.25"]
   expect outcomes(found) == ["disputed", "980"]
+  expect found.unit() == "$" and found.report().lines()[1] == "Unit: $"
 }
 
 test "a euro among dollars leaves a batch unexplained" {
   found = numbers(["$5.00", "€6.00", "$7.00"])
   expect found.verdict() == :unexplained and found.rejected.size == 81
+  expect found.unit() is none
   expect found.closest() == pattern("-$####.##")
   expect found.report().contains("with 1 bad entry:\n  #2 \"€6.00\" has a different unit\n")
 }
@@ -51,6 +55,7 @@ test "a euro among dollars leaves a batch unexplained" {
 test "a euro among dollars is a bad entry, if one is allowed" {
   found = numbers(["$5.00", "€6.00", "$7.00"], allowed_bad: 1)
   expect shown(found.values()) == ["5", "-", "7"] and found.survivors.size == 15
+  expect found.unit() == "$"
 }
 
 test "a batch has its unit on one side" { expect numbers(["€5", "5 €"]).verdict() == :unexplained }
@@ -59,12 +64,14 @@ test "two units that are both within the allowance stay in dispute" {
   found = numbers(["$5.00", "€6.00", "7.00"], allowed_bad: 1)
   expect found.verdict() == :ambiguous and found.survivors.size == 30
   expect outcomes(found) == ["disputed", "disputed", "7"]
+  expect found.unit() is none and not found.report().contains("Unit")
 }
 
 test "a heading that's only a unit adds no candidates" {
   found = numbers(["12.50", "7.25", "USD"], allowed_bad: 1)
   expect shown(found.values()) == ["12.5", "7.25", "-"]
   expect found.survivors.size == 15 and found.rejected.size == 12
+  expect found.unit() is none
 }
 
 test "which of CR and DR is negative is for the caller to say" {
@@ -85,6 +92,7 @@ test "an amount can have both a unit and CR or DR" {
 test "percentages aren't scaled" {
   found = numbers(["4,5 %", "-0,25%", "100%"])
   expect shown(found.values()) == ["4.5", "-0.25", "100"] and found.survivors.size == 4
+  expect found.unit() == "%"
 }
 
 test "a bare number among percentages is a bad entry" {
@@ -102,6 +110,19 @@ test "a unit that isn't known is read only if its conventions are passed" {
   rupees = numbers(["Rs.500", "Rs. 1,25,000"], candidates: NumberConvention.with_unit("Rs."))
   expect shown(rupees.values()) == ["500", "125000"]
   expect shown(numbers(["5 IDR"], candidates: [pattern("####.##IDR DR")]).values()) == ["5"]
+}
+
+test "the unit comes from the converted entries, and not from the survivors" {
+  expect numbers(["5", "", " 6 kr "]).unit() == "kr"
+  expect numbers(["$1,250", "980"]).unit() is none
+  expect numbers(["5", "6 DR"], candidates: [pattern("####.##R DR")]).unit() is none
+  expect dates(["25/04/2024"]).unit() is none
+}
+
+test "the report spells out what can't be seen in a unit" {
+  candidates = [pattern("-\u{1b}c####.##")]
+  report = numbers([each("\u{1b}c5", "x")], 0, candidates).report()
+  expect report.contains(`-\u{1b}c####.##`) and not report.contains("\u{1b}")
 }
 
 test "candidates that are passed are the only ones tried, even if they're the usual ones or none" {
@@ -217,6 +238,6 @@ test "units are never mixed, and the sign of CR or DR is never guessed" (
       if written.unit_form() != "_" { carried.push_unique(written.unit_form().replace("_", "")) }
     }
 
-    expect carried.size <= 1
+    expect carried.size <= 1 and found.unit() == carried.first()
   }
 }
