@@ -1,11 +1,14 @@
 // Chooses the candidates for a batch of numbers, when the caller passes none.
 import ./convention { flaw_in }
-import ./number_conventions { NumberConvention, conventions_with }
+import ./number_conventions { NumberConvention, conventions_with, opposite }
 import ./units { Unit, markings_of }
 
 // The usual conventions, then those with CR and DR if a number has one, and then all of these again
 // for each known unit that a number has.
 pub fn candidates_for(batch: [Text]) -> List<NumberConvention> {
+  claim every each in NumberConvention.usual() { result.has(each) }
+  claim every each in result { result.has(opposite(each)) }
+
   var seen_units: List<Unit?> = [none], has_cr_or_dr = false
   for entry in batch {
     markings = markings_of(entry) else continue

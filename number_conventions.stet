@@ -101,23 +101,41 @@ pub fn NumberConvention.with_unit(symbol: Str) -> List<NumberConvention> fails I
 
 // The 45 conventions that have this unit, or just the first 27.
 pub fn conventions_with(unit: Unit?, with_cr_and_dr: Bool = true) -> List<NumberConvention> {
+  claim every each: NumberConvention {
+    result.has(each)
+      == (each.unit == unit
+        and (with_cr_and_dr or each.negative is not :trailing_dr | :trailing_cr))
+  }
+
   usual = in_styles(usual_styles, unit)
   if with_cr_and_dr { usual + in_styles([:trailing_dr, :trailing_cr], unit) } else { usual }
 }
 
 // Each of the nine pairs of marks, in each of these styles.
 fn in_styles(styles: [NegativeStyle], unit: Unit?) -> List<NumberConvention> {
-  var all = List<NumberConvention>()
+  claim every each: NumberConvention {
+    result.has(each) == (each.unit == unit and styles.has(each.negative))
+  }
+
+  mark_pairs().flat_map(((decimal_mark, grouping)) => styles.map(negative => NumberConvention {
+    decimal_mark,
+    grouping,
+    negative,
+    unit,
+  }))
+}
+
+fn mark_pairs() -> List<(DecimalMark, Grouping)> {
+  claim every pair: (DecimalMark, Grouping) { result.has(pair) == marks_differ(pair.0, pair.1) }
+
+  var pairs = List<(DecimalMark, Grouping)>()
   for decimal_mark in DecimalMark.all {
     for grouping in Grouping.all {
-      if not marks_differ(decimal_mark, grouping) { continue }
-      for negative in styles {
-        all.push(NumberConvention { decimal_mark, grouping, negative, unit })
-      }
+      if marks_differ(decimal_mark, grouping) { pairs.push((decimal_mark, grouping)) }
     }
   }
 
-  all
+  pairs
 }
 
 // Where an entry has its unit: $-5, -$5 or -5. With no sign, the first two are the same.
@@ -130,7 +148,7 @@ pub NumberConvention is Convention {
     claim never panics
     claim succeeds == (layout_of(self, text) is not none)
     claim if succeeds and layout_of(self, text) is some(layout) {
-      Unbounded.read(plain_text(self, text, layout)) == result
+      is_value_of(result, plain_form(self, text, layout))
     }
 
     (layout, plain) = find_layout(self, text) catch flaw {
@@ -166,7 +184,8 @@ fn has_different_unit(convention: NumberConvention, text: Str) -> Bool {
 fn find_layout(convention: NumberConvention, text: Str) -> (Layout, Text) fails Flaw {
   claim succeeds == (layout_of(convention, text) is not none)
   claim if succeeds {
-    layout_of(convention, text) == result.0 and plain_text(convention, text, result.0) == result.1
+    layout_of(convention, text) == result.0
+      and result.1.bytes == plain_form(convention, text, result.0)
   }
 
   if convention.unit is none { return (:no_unit, plain_text(convention, text, :no_unit)) }
@@ -208,6 +227,10 @@ fn plain_text(convention: NumberConvention, text: Str, layout: Layout) -> Text f
 // Returns "-" or "", and the text without its sign and unit, or none if it isn't in this layout.
 fn split_amount(convention: NumberConvention, text: Str, layout: Layout) -> (Str, Str)? {
   from text
+  claim result?.1 == bare_digits(convention, text, layout)
+  claim if result is some((sign, _)) {
+    sign == if has_minus(convention, text, layout) { "-" } else { "" }
+  }
 
   outer = if layout is :unit_outside { try strip_unit(text, try convention.unit) } else { text }
   (sign, unsigned) = split_sign(outer, convention.negative)

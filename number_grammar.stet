@@ -25,6 +25,11 @@ spec fn plain_form(convention: NumberConvention, text: Str, layout: Layout) -> [
   sign + digits_in(whole.chars.remaining()) + ['.'] + (fraction else "")
 }
 
+// Says that the decimal library reads a plain form as this value.
+spec fn is_value_of(value: Unbounded, form: [u8]) -> Bool {
+  any plain: Text { plain.bytes == form and Unbounded.read(plain) == value }
+}
+
 spec fn digits_in(chars: [Char]) -> [u8] {
   chars.filter(c => c is '0'..='9').map(c => u8.wrap(Int(c)))
 }
@@ -47,13 +52,12 @@ spec fn bare_digits(convention: NumberConvention, text: Str, layout: Layout) -> 
 }
 
 spec fn has_minus(convention: NumberConvention, text: Str, layout: Layout) -> Bool {
-  signed = if layout is :unit_outside {
-    without_unit(text, convention.unit) else text
-  } else {
-    text
-  }
+  without_minus(signed_part(convention, text, layout), convention.negative) is not none
+}
 
-  without_minus(signed, convention.negative) is not none
+// The part of the text that has the sign at its ends.
+spec fn signed_part(convention: NumberConvention, text: Str, layout: Layout) -> Str {
+  if layout is :unit_outside { without_unit(text, convention.unit) else text } else { text }
 }
 
 // Returns none unless the text has the unit on its side. No mark can directly follow a letter.
@@ -96,6 +100,75 @@ spec fn without_cr(text: Str) -> Str? {
 spec fn without_dr(text: Str) -> Str? {
   ending = text.last_bytes(2)
   if ending.bytes is ['D' | 'd', 'R' | 'r'] { text.strip_suffix(ending) } else { none }
+}
+
+// The unit that's written in a number, or none if it has just a sign and digits.
+pub spec fn written_unit(convention: NumberConvention, text: Str) -> Text? {
+  if layout_of(convention, text) is some(:unit_outside | :unit_inside) {
+    convention.unit?.symbol
+  } else {
+    none
+  }
+}
+
+// Says that the convention reads the text as a number whose sign is CR or DR.
+pub spec fn is_signed_by_cr_or_dr(convention: NumberConvention, text: Str) -> Bool {
+  layout = layout_of(convention, text) else return false
+  signed = signed_part(convention, text, layout)
+  convention.negative is :trailing_dr | :trailing_cr
+    and (without_cr(signed) is not none or without_dr(signed) is not none)
+}
+
+// The same convention, but with the meanings of CR and DR exchanged.
+pub spec fn opposite(convention: NumberConvention) -> NumberConvention {
+  match convention.negative {
+    :trailing_dr => NumberConvention { ..convention, negative: :trailing_cr }
+    :trailing_cr => NumberConvention { ..convention, negative: :trailing_dr }
+    else => convention
+  }
+}
+
+// Zero is the one number that a minus in front doesn't change.
+pub spec fn is_zero(value: Unbounded) -> Bool {
+  any plain: Text {
+    Unbounded.read(plain) == value and is_value_of(value, ['-'] + plain.bytes)
+  }
+}
+
+proof fn unchanged_by_minus(value: Unbounded, form: [u8], negated: [u8]) {
+  require negated == ['-'] + form and is_value_of(value, form) and is_value_of(value, negated)
+  claim is_zero(value)
+}
+
+pub proof fn opposites_read_the_same_texts(convention: NumberConvention, text: Str) {
+  claim every layout: Layout {
+    sides_of(opposite(convention), text, layout) == sides_of(convention, text, layout)
+  }
+
+  claim layout_of(opposite(convention), text) == layout_of(convention, text)
+}
+
+pub proof fn opposites_agree_only_on_zero(
+  convention: NumberConvention,
+  text: Str,
+  value: Unbounded,
+) {
+  require is_signed_by_cr_or_dr(convention, text)
+  require convention.parse(text) == value and opposite(convention).parse(text) == value
+
+  claim is_zero(value)
+
+  opposites_read_the_same_texts(convention, text)
+  if layout_of(convention, text) is some(layout) {
+    prove has_minus(opposite(convention), text, layout) != has_minus(convention, text, layout)
+    spec own = plain_form(convention, text, layout)
+    spec other = plain_form(opposite(convention), text, layout)
+    if has_minus(convention, text, layout) {
+      unchanged_by_minus(value, other, own)
+    } else {
+      unchanged_by_minus(value, own, other)
+    }
+  }
 }
 
 // A whole part has no grouping marks, or else it has one before its last three digits and at even

@@ -4,6 +4,12 @@ import unicode
 import ./convention { Convention, flaw_in, is_blank, value_of }
 import ./conventions { DateConvention, NumberConvention, Outcome, dates, numbers }
 import ./date_conventions
+import ./elimination { bad_count }
+import ./number_candidates { candidates_for }
+import ./number_conventions {
+  is_signed_by_cr_or_dr, is_zero, opposite, opposites_agree_only_on_zero,
+  opposites_read_the_same_texts, written_unit,
+}
 
 // Says that an outcome doesn't contradict what its entry really means.
 spec fn is_faithful<Value: Equal>(outcome: Outcome<Value>, truth: Value?) -> Bool {
@@ -36,10 +42,10 @@ pub proof fn no_date_is_wrong(
 pub proof fn no_number_is_wrong(
   batch: List<Text>,
   allowed_bad: Size,
-  candidates: [NumberConvention],
+  candidates: [NumberConvention]?,
   real: NumberConvention,
 ) {
-  require candidates.has(real)
+  require (candidates else candidates_for(batch)).has(real)
   require batch.count(entry => flaw_in(real, entry) is not none) <= allowed_bad
 
   claim if numbers(batch, allowed_bad, candidates) returns found {
@@ -68,10 +74,10 @@ pub proof fn date_values_are_real(
 pub proof fn number_values_are_real(
   batch: List<Text>,
   allowed_bad: Size,
-  candidates: [NumberConvention],
+  candidates: [NumberConvention]?,
   real: NumberConvention,
 ) {
-  require candidates.has(real)
+  require (candidates else candidates_for(batch)).has(real)
   require batch.count(entry => flaw_in(real, entry) is not none) <= allowed_bad
 
   claim if numbers(batch, allowed_bad, candidates) returns found {
@@ -104,7 +110,7 @@ pub proof fn some_date_is_given(
 pub proof fn some_number_is_given(
   batch: List<Text>,
   allowed_bad: Size,
-  candidates: [NumberConvention],
+  candidates: [NumberConvention]?,
 ) {
   require any entry in batch { not is_blank(entry) }
 
@@ -130,5 +136,69 @@ pub proof fn no_date_is_invented(
         }
       }
     }
+  }
+}
+
+// A euro never hides among the dollars. One survivor reads every converted entry, and finds in it
+// either no unit or the one that the findings give.
+pub proof fn units_are_not_mixed(
+  batch: List<Text>,
+  allowed_bad: Size,
+  candidates: [NumberConvention]?,
+) {
+  claim if numbers(batch, allowed_bad, candidates) returns found {
+    if found.unit() returns unit {
+      every index, outcome in found.outcomes {
+        if outcome is :converted(_) {
+          text = unicode.trim(batch[index])
+          found.survivors[0].parse(text) succeeds
+            and (written_unit(found.survivors[0], text) is none
+              or written_unit(found.survivors[0], text) == unit)
+        }
+      }
+    }
+  }
+}
+
+// A debit never becomes a credit. If the caller passes no candidates, the only amount that's
+// converted with CR or DR as its sign is zero.
+pub proof fn no_sign_is_guessed(
+  batch: List<Text>,
+  allowed_bad: Size,
+  index: Size,
+  survivor: NumberConvention,
+) {
+  require index < batch.size and is_signed_by_cr_or_dr(survivor, unicode.trim(batch[index]))
+
+  // Reading never panics, so these only suppose that there's memory enough to read each entry.
+  require every entry in batch { flaw_in(survivor, entry) returns _ }
+  require every entry in batch { flaw_in(opposite(survivor), entry) returns _ }
+
+  claim if numbers(batch, allowed_bad) returns found {
+    if found.survivors.has(survivor) and found.outcomes[index] is :converted(value) {
+      is_zero(value)
+    }
+  }
+
+  if numbers(batch, allowed_bad) returns found {
+    if found.survivors.has(survivor) and found.outcomes[index] is :converted(value) {
+      prove candidates_for(batch).has(survivor)
+      prove candidates_for(batch).has(opposite(survivor))
+      opposites_have_as_many_bad_entries(survivor, batch)
+      prove found.survivors.has(opposite(survivor))
+      opposites_agree_only_on_zero(survivor, unicode.trim(batch[index]), value)
+    }
+  }
+}
+
+proof fn opposites_have_as_many_bad_entries(convention: NumberConvention, batch: List<Text>) {
+  require every entry in batch { flaw_in(convention, entry) returns _ }
+  require every entry in batch { flaw_in(opposite(convention), entry) returns _ }
+  claim bad_count(opposite(convention), batch) == bad_count(convention, batch)
+
+  prove every entry in batch {
+    (flaw_in(opposite(convention), entry) is none) == (flaw_in(convention, entry) is none)
+  } by {
+    opposites_read_the_same_texts(convention, unicode.trim(entry))
   }
 }
