@@ -125,6 +125,12 @@ test "the report spells out what can't be seen in a unit" {
   expect report.contains(`-\u{1b}c####.##`) and not report.contains("\u{1b}")
 }
 
+test "a convention that a caller builds has no unit unless it's given one" {
+  built = NumberConvention { decimal_mark: :point, grouping: :comma, negative: :trailing_cr }
+  in_dollars = NumberConvention { ..built, unit: conventions.Unit.new("USD", :after) }
+  expect Set.of([built, in_dollars]) == Set.of([pattern("#,###.## CR"), pattern("#,###.##USD CR")])
+}
+
 test "candidates that are passed are the only ones tried, even if they're the usual ones or none" {
   candidates = each(NumberConvention.usual(), [])
   found = numbers(["$5", "6 DR"], 0, candidates)
