@@ -26,6 +26,7 @@ The report says that DD/MM/YYYY and MM/DD/YYYY both survive, and asks what `03/0
 | `verdict()` | `:settled` if the survivors agree on every entry, `:ambiguous` if they don't, or `:unexplained` if there are none, or if the batch isn't all blank and none of them can read any entry |
 | `values()` | A value for each entry, with none for a blank or a bad one. It fails unless the batch is settled |
 | `outcomes` | For each entry, `:converted(value)`, `:disputed`, `:bad` or `:blank`. An ambiguous batch still converts what its survivors agree on |
+| `unit()` | The unit that the converted entries carry, such as `$`, or none if none carries one. The report has it on its second line |
 | `survivors` | The conventions whose bad entries are within the allowance |
 | `rejected` | The others, each with the entries that it was `ruled_out_by`: its first bad ones, one more than were allowed |
 | `disputed()`, `bad()` | The indexes of the entries with that outcome |
@@ -38,7 +39,7 @@ The report says that DD/MM/YYYY and MM/DD/YYYY both survive, and asks what `03/0
 Keep `allowed_bad` small. The more you allow, the more entries it takes to rule a convention out, and an entry is disputed if one survivor reads it and another takes it for a bad one. If you allow as many as there are entries, nothing is ruled out. A batch in which nothing can be read is then unexplained, though every candidate survives it.
 
 ## The candidates
-A convention prints as a pattern, and `DateConvention.read("YYYY-DD-MM")` or `NumberConvention.read("(#.###,##)")` makes one from its pattern. `usual()` on either type lists the defaults.
+A convention prints as a pattern, and `DateConvention.read("YYYY-DD-MM")` or `NumberConvention.read("(#.###,##)")` makes one from its pattern. `usual()` on either type lists the defaults, to which a batch of numbers can add. Candidates that you pass are the only ones tried.
 
 **Dates** are in digits, separated by `/`, `-`, `.`, a space or nothing. The default orders are day-month-year, month-day-year and year-month-day, with four- or two-digit years; day and month in either order, if they have a separator; and month and four-digit year in either order. **DDMM, MMDD, MM/YY, YY/MM and YYYY-DD-MM are only tried if you pass them.** So by default `2010` and `0930` are bad entries, and the card expiry `03/27` is 27 March, with no warning.
 
@@ -46,7 +47,23 @@ A `DateValue` has just the parts that were written. `to_date()` gives a `time.Da
 
 **Numbers** have a point or a comma as the decimal mark. They're grouped by commas, points, spaces or apostrophes, in the Indian way (`12,34,567`) or not at all. Negatives are `-5`, `5-` or `(5)`. A decimal mark needs a digit after it, so `.5` and `5,00-` are numbers, while `5.` and the round price `5,-` are bad entries. A value is an exact `decimal.Unbounded`, which has `to<Usd>()`, `int()` and `float()`.
 
-Month names, times of day, currency signs, percent signs and exponents aren't read, so an entry that has one is bad.
+**Units.** A number convention may have one unit, before or after its digits, as in `-$#,###.##`, `(#.###,##€)` and `-####.##%`.
+- The sign may be inside or outside the unit, with or without space: `-$5`, `$-5`, `$(5)`, `5- €`. Units match exactly, in letter case too.
+- An entry may leave out any unit but `%`. A unit never scales a value, so `4.5%` is 4.5.
+- A decimal mark can't directly follow a letter, so `$.50` is a half and `kr.500` never is.
+- A unit is only what was written. **`$` doesn't tell which dollar,** nor `kr` which crown.
+- An entry that would be read but for another known unit "has a different unit".
+
+The known units are `$ € £ ¥ ₹ R$ kr zł USD EUR GBP CHF JPY INR CAD AUD %`. For any unit, `NumberConvention.with_unit("Kč")` gives its 90 conventions to pass: the 45 with it before, and then after. It fails with `InvalidUnit` if the unit is empty, is CR or DR in any letter case, begins with a point, or has a digit 0 to 9, whitespace or any of `#+-−(),'’`.
+
+**CR and DR** trail an amount, in any letter case, as its one sign. Under `#,###.## DR`, DR is negative and CR positive, and under `#,###.## CR` it's the reverse. An unsigned entry is positive. Nothing in a batch can tell the two apart, so such amounts, except zero, are disputed until you pass the one that you mean.
+
+**If you pass no candidates,** `numbers` tries these, in order:
+1. The usual 27.
+2. If some entry is a number signed by CR or DR, 18 more: each pair of marks with DR, and then with CR.
+3. All of the above again for each known unit and side with which some entry is a number, in order of first appearance. A heading such as `USD` adds nothing.
+
+Month names, times of day and exponents aren't read, so an entry that has one is bad.
 
 ## What's proved, and what's tested
 These are proved for every call that returns.
@@ -55,23 +72,27 @@ These are proved for every call that returns.
 - An entry is blank exactly when it has nothing but whitespace. Any other is read by a convention exactly as its `parse` reads the trimmed text, and `parse` never panics.
 - Text is read as a date exactly when it's the convention's fields, in order, with their widths and its separator, and the calendar has such a date. The value has those parts and no others. date_grammar.stet states this.
 - `to_date` gives a date exactly when all of it was written. `to_date_from` adds only the century that the caller chose.
-- Text is read as a number exactly when its sign, grouping and decimal mark are the convention's, it has a digit, and any decimal mark has a digit after it. Its sign and every one of its digits, in order and on the same side of the point, are what `decimal.Unbounded.read` is given. number_grammar.stet states this.
+- Text is read as a number exactly when its sign (which may be CR or DR), unit, grouping and decimal mark are the convention's, it has a digit, and any decimal mark has a digit after it and no letter just before it. Any unit but `%` may be left out. Its sign and every one of its digits, in order and on the same side of the point, are what `decimal.Unbounded.read` is given. number_grammar.stet states this.
 
 **The batch**
 - A candidate survives exactly when its bad entries are within the allowance. Every other candidate is listed as rejected, with its first bad entries, one more than the allowance.
 - An entry is converted exactly when there are survivors and they all read it as the same value. `values()` succeeds exactly when there are survivors, they agree on every entry, and they read at least one unless the batch is empty or all blank. It then gives what each of them reads.
 - When `values()` succeeds on a batch that isn't empty or all blank, it gives at least one value.
-- If the batch's real convention is a candidate, and its bad entries are within the allowance, then no entry is converted to anything else, in `outcomes` or by `values()`, and no good entry is called bad. `NumberConvention.usual()` has every `NumberConvention` that there is.
+- If the batch's real convention is a candidate, and its bad entries are within the allowance, then no entry is converted to anything else, in `outcomes` or by `values()`, and no good entry is called bad. `NumberConvention.usual()` has just the conventions with no unit, CR or DR, and all of them are tried if you pass no candidates.
+- Units aren't mixed. Each converted entry, as the first survivor reads it, has no unit or the one that `unit()` gives, and `unit()` gives one only if a converted entry has it.
+- If you pass no candidates, an amount that a survivor reads as signed by CR or DR is converted only if it's zero.
 - The examples are disputed entries, and survivors that agree on all of them agree on the whole batch.
 - `verdict()`, `disputed()`, `bad()`, `readings`, `bad_entries` and `closest()` give what the table above says, with nothing left out. Only a candidate that you pass twice is listed twice.
 
-**Where the proofs stop.** They take as given that `unicode.trim` removes just the whitespace at each end, and that `Unbounded.read` keeps the value of the digits that it's given. They don't say which flaw an unreadable entry gets, or which pattern names which convention.
+**Where the proofs stop.** They take as given that `unicode.trim` removes just the whitespace at each end, and that `Unbounded.read` keeps the value of the digits that it's given. They don't say which flaw an unreadable entry gets, which pattern names which convention, or which characters are letters.
 
 **Only tested**
-- The points just above. Both readers are compared with plain models that start from the pattern, on text that they should refuse as well as read: all 90 conventions for dates, with their flaws, and all 27 for numbers. A number's flaw is checked by examples.
+- The points just above. Both readers are compared with plain models that start from the pattern, on text that they should refuse as well as read: all 90 conventions for dates, with their flaws, all 45 for numbers with no unit, and 60 with units, some of which look like CR or DR. That model also finds that no text has two values under one convention. A number's flaw is checked by examples.
 - That the defaults are the 48 and the 27 described above. A test names each one, and another checks that no default reads four bare digits as a date.
+- Which candidates a batch's units, CR and DR add, and in what order. What `with_unit` gives, and which units it refuses.
+- That a batch with no unit, CR or DR gets the findings and the report of the usual 27.
 - The report, whether a failure of `values()` is `:ambiguous` or `:unexplained`, how a value prints, and that there are fewer examples than survivors.
 
 **Checked at run time:** that `readings` is given an index in the batch, and that a convention which you build makes sense.
 
-A million entries take about 0.2 s when few conventions survive, and about 4 s when all 27 for numbers do, as with plain integers. test/large_dates.stet and test/large_numbers.stet time them.
+A million entries take about 0.3 s when few conventions survive, and about 5 s when 27 for numbers do, as with plain integers. When nothing survives, `closest()` and the report read the whole batch under every candidate, which takes about 5 s more for each unit in it. The scripts in test/ time them.

@@ -94,7 +94,8 @@ pub fn NumberConvention.usual() -> List<NumberConvention> {
   in_styles(usual_styles, none)
 }
 
-// The 90 conventions that have this unit: the 45 with it before the digits, and then after.
+// The 90 conventions that have this unit: the 45 with it before the digits, and then after. It
+// fails for a unit that could be taken for a part of a number, such as m2 or dr.
 pub fn NumberConvention.with_unit(symbol: Str) -> List<NumberConvention> fails InvalidUnit {
   conventions_with(Unit.new(symbol, :before)) + conventions_with(Unit.new(symbol, :after))
 }
@@ -179,8 +180,7 @@ fn has_different_unit(convention: NumberConvention, text: Str) -> Bool {
 }
 
 // Returns the layout in which the text is a number, and its plain text. Each has to be tried, since
-// a unit can look like a sign: 5 IDR doesn't end in the sign DR, and 5 DR doesn't end in the unit
-// R.
+// a unit can look like a sign: 5 IDR doesn't have the sign DR, and 5 DR doesn't have the unit R.
 fn find_layout(convention: NumberConvention, text: Str) -> (Layout, Text) fails Flaw {
   claim succeeds == (layout_of(convention, text) is not none)
   claim if succeeds {
