@@ -85,11 +85,19 @@ test "a report names every candidate, or none if they all survive and read nothi
   found = numbers(batch, allowed_bad % 3)
   named =
     found.report().lines().flat_map(line => line.trim().split_text(" | ")).map(name => copy name)
-  candidates = conventions.NumberConvention.usual()
+  candidates = found.survivors + found.rejected.map(each => each.convention)
+  expect conventions.NumberConvention.usual().all(each => candidates.has(each))
   written = batch.count(entry => not unicode.trim(entry).is_empty())
   is_unreadable = 0 < written <= found.allowed_bad
     and candidates.all(each => found.bad_entries(each).size == written)
   for candidate in candidates { expect named.has("{candidate}") == not is_unreadable }
+}
+
+test "a report names the usual candidates too, when only those with a unit read anything" {
+  report = numbers(["3kr"], allowed_bad: 1).report()
+  expect report.starts_with("Ambiguous: 54 conventions explain 1 entry")
+  expect report.contains("is a bad entry under\n      -####.## | ")
+  expect report.contains("is 3 under\n      -####.##kr | ")
 }
 
 test "a report shows every example with all of its readings, however short its lists are" {
