@@ -95,4 +95,4 @@ These are proved for every call that returns.
 
 **Checked at run time:** that `readings` is given an index in the batch, and that a convention which you build makes sense.
 
-A million entries take about 0.3 s when few conventions survive, and about 5 s when 27 for numbers do, as with plain integers. When nothing survives, `closest()` and the report read the whole batch under every candidate, which takes about 5 s more for each unit in it. The scripts in test/ time them.
+A million entries take about 0.3 s when few conventions survive, and about 5 s when 27 for numbers do, as with plain integers. When nothing survives, `closest()` and the report read the whole batch under every candidate, which takes about 5 s more for each unit in it. The scripts in test/ and slow/ time them.

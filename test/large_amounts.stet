@@ -15,11 +15,6 @@ fn main() {
       List.filled_by(entries, n => "₹{n.with_commas()}.25 {["CR", "DR"][n % 2]}")
     ),
   )
-  check(
-    "dollars with a late euro",
-    :unexplained,
-    () => conventions.numbers(List.filled_by(entries, n => "${n.with_commas()}.25") + ["€5.00"]),
-  )
   check("one long amount", :ambiguous, () => conventions.numbers([
     "1{",000".repeat(entries)}{" ".repeat(entries)}USD DR",
   ]))
