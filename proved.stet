@@ -160,6 +160,22 @@ pub proof fn units_are_not_mixed(
   }
 }
 
+// The findings give a unit only if it's written in a converted entry.
+pub proof fn no_unit_is_invented(
+  batch: List<Text>,
+  allowed_bad: Size,
+  candidates: [NumberConvention]?,
+) {
+  claim if numbers(batch, allowed_bad, candidates) returns found {
+    if found.unit() returns some(unit) {
+      any index, outcome in found.outcomes {
+        outcome is :converted(_)
+          and written_unit(found.survivors[0], unicode.trim(batch[index])) == unit
+      }
+    }
+  }
+}
+
 // A debit never becomes a credit. If the caller passes no candidates, the only amount that's
 // converted with CR or DR as its sign is zero.
 pub proof fn no_sign_is_guessed(
