@@ -1,8 +1,7 @@
 # Notes
 
 ## Open questions about the spec
-- **Is `+5` read under the CR and DR styles?** Taken as yes, and as 5, since a leading plus is read under every other style. The alternative is that CR and DR are their only signs, so that `+5` beside `6 DR` is a bad entry.
-- **Which unit decides whether a decimal mark follows a letter, when an entry has a different unit?** Taken as the entry's own. So `$.50` "has a different unit" under `-kr####.##`, while `kr.500`, which is no number, "doesn't have that form" under `-$####.##`. Only the reason depends on this.
+- **Which century does a two-digit year take when the range has several years that end in its digits?** Taken as none, since rule 6 says that no century is guessed. With 1920 to 2030, `25/12/24` is inside the range and stays 25 December '24, while `25/12/50` is in 1950. The alternatives are to take the latest year, or to call the entry disputed.
 
 ## Rules that must always hold
 1. A convention survives exactly when the entries that it can't read are within the number that I allowed. Every other candidate is rejected, and none goes missing.
@@ -16,23 +15,29 @@
 9. A batch's converted values never come from entries with different units.
 10. Unless I pass candidates, no amount signed by CR or DR is converted, except zero: its sign is never guessed.
 11. A batch with no unit, CR or DR gets the findings and the report that the usual 27 candidates give it, about as fast.
+12. No converted date has a year outside the range that I gave.
+13. With no range, every batch gets the findings and the report that it got before there were ranges, about as fast.
 
 ## Other rules
 - An example is an entry of the batch, shown with each way that the survivors read it. No made-up values are offered.
 - 03/04 is a day and a month. MM/YY, YY/MM and YYYY-DD-MM are tried only when passed, so a card expiry such as 03/27 settles as 27 March.
 - A survivor that can't read an entry disagrees with one that can. So amounts with some negatives, but no more than the allowance, stay in dispute.
-- A four-digit year is anything from 0000 to 9999, on the Gregorian calendar. So 20120304 could be 20 December 0304.
+- A four-digit year is anything from 0000 to 9999, on the Gregorian calendar. So with no range, 20120304 could be 20 December 0304.
 - With no allowance, one well-formed entry can decide a batch. Beside 0,250, the entry 1,250 is one and a quarter.
 - The width of the year is part of a convention, so a batch can't mix 25/04/24 with 25/04/2024.
 - A day or a month may have one digit or two, unless the date has no separator.
 - 29 February is read if some year that fits is a leap year, so 29/02 and 29/02/00 are dates and 29/02/23 isn't.
+- With a range, 29/02/00 can only fall in a leap year of it. So with 1900 to 2000 it's in 2000, and with 1900 to 1999 it "would have a day that its month doesn't have", since its year is inside.
+- The range belongs to the findings, and not to their conventions. `bad_entries` applies it to any convention, and a convention that's passed to a new call brings no range with it.
+- The report doesn't pad the years of a range, as in `Years: 0 to 99`.
 - Under a convention with grouping, a number has all of its grouping marks or none. So 1250 beside 1,250 settles nothing.
 - A first group can't be a lone zero, so 0,250 is a quarter. A padded one such as 000,250 can be grouped.
 - No-break and thin spaces count as a grouping space, ’ as an apostrophe, and − as a minus.
-- A leading plus is read under every negative style, and a trailing one only with a trailing minus. There may be space between a sign and its digits.
+- A leading plus is read under every negative style, so `+5` is 5 under the CR and DR styles too. A trailing one is read only with a trailing minus. There may be space between a sign and its digits.
 - CR or DR may be on either side of a unit that follows the digits, and needs no space: `5 USD CR`, `5 CR USD` and `5CR` are all read.
 - A combining mark counts as a letter before a decimal mark, so `रु.500` is never a half. With a space or a sign between, as in `kr .50` and `kr-.50`, the mark is read.
 - "Has a different unit" is only for a known unit on the convention's own side. Under `-$####.##`, `5 €` and `Kč5` don't have that form.
+- An entry's own unit decides whether its decimal mark follows a letter. So `$.50` "has a different unit" under `-kr####.##`, while `kr.500`, which is no number, "doesn't have that form" under `-$####.##`.
 - If candidates that I pass agree on an entry's value but not on its unit, as `IDR` and `I` with DR can, the findings give the first survivor's.
 - Numbers are compared by value, so 1.50 is 1.5 and -0 is 0.
 - Only whitespace is blank. A placeholder such as -, n/a or NULL is a bad entry, and counts against the allowance.
