@@ -142,6 +142,11 @@ test "an entry has a different unit only if that's all that's wrong with it" {
   expect number("-#,###.##", "€6.00") fails :wrong_shape
 }
 
+test "an entry's own unit decides whether its decimal mark follows a letter" {
+  expect number("-kr####.##", "$.50") fails :different_unit
+  expect number("-$####.##", "kr.500") fails :wrong_shape
+}
+
 test "a unit has 90 conventions, and each is read back from its pattern" {
   unit = each("$", "Kč", "Rs.", "kg", "%", "IDR", "R", "m/s", "a|b")
   all = NumberConvention.with_unit(unit)
