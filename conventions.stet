@@ -12,6 +12,7 @@ import ./findings
 import ./number_candidates { candidates_for }
 import ./number_conventions
 import ./units
+import ./year_range
 
 pub trait Convention = convention.Convention
 pub type Flaw = convention.Flaw
@@ -22,6 +23,8 @@ pub type Separator = date_conventions.Separator
 pub type DateValue = date_conventions.DateValue
 pub type Year = date_conventions.Year
 pub type ShortYear = date_conventions.ShortYear
+pub type YearRange = year_range.YearRange
+pub type InvalidYearRange = year_range.InvalidYearRange
 
 pub type NumberConvention = number_conventions.NumberConvention
 pub type DecimalMark = number_conventions.DecimalMark
