@@ -1,11 +1,17 @@
 // What dates and numbers have in common: a convention reads an entry, or says why it can't.
 import unicode
+import ./year_range { YearRange }
 
 pub trait Convention: Owned + Copy + Equal + Shown {
   type Value: Owned + Copy + Equal + Shown
 
   // The text has no whitespace around it.
   parse(self, text: Str) -> Self.Value fails Flaw uses nothing
+
+  // Like `parse`, for a value that has to fall in these years. That's no limit if it has no year.
+  parse_within(self, text: Str, _years: YearRange) -> Self.Value fails Flaw uses nothing {
+    @parse(text)
+  }
 
   // The unit that's written in text which `parse` reads, if there is one.
   unit_in(self, _text: Str) -> Text? uses nothing { none }
@@ -18,6 +24,7 @@ pub table Flaw       | reason: Str {
   no_such_day        | "would have a day that its month doesn't have"
   misplaced_grouping | "would have a grouping mark out of place"
   different_unit     | "has a different unit"
+  year_out_of_range  | "would have a year outside the range"
 }
 
 Flaw is Shown {

@@ -4,6 +4,7 @@ part date_grammar
 
 import time
 import ./convention { Convention, Flaw }
+import ./year_range { YearRange }
 
 pub table DateField | symbol: Str | min_digits: Size | max_digits: Size {
   day               | "DD"        | 1                | 2
@@ -39,7 +40,7 @@ DateConvention is Shown {
 pub type ShortYear = Int where 0 <= it <= 99
 pub type Year = full(time.Year) | short(ShortYear) | unknown
 
-// A date with just the parts that were written.
+// A date with just the parts that were written, and the century if a range of years decides it.
 pub data DateValue { year: Year, month: time.Month, day: time.Day? }
 
 // Spells the month out, since this is shown to people who are unsure of the order.
@@ -60,7 +61,7 @@ spec fn DateValue.falls_on(self, date: time.Date) -> Bool {
   @month == date.month and @day == date.day
 }
 
-// Returns none unless the day, the month and all of the year were written.
+// Returns none unless the day, the month and all of the year are known.
 pub fn DateValue.to_date(self) -> time.Date? {
   claim every date: time.Date {
     (result == date) == (@year == :full(date.year) and @falls_on(date))
@@ -135,6 +136,10 @@ pub DateConvention is Convention {
     if not rest.is_empty() { fail Flaw.wrong_shape }
     existing_date(year, month, day)
   }
+
+  fn parse_within(self, text: Str, years: YearRange) -> DateValue fails Flaw {
+    place_within(@parse(text), years)
+  }
 }
 
 fn existing_date(year: Year, month: Int, day: Int?) -> DateValue fails Flaw {
@@ -155,6 +160,31 @@ fn existing_date(year: Year, month: Int, day: Int?) -> DateValue fails Flaw {
 
   if number < 1 or number > time.days_in_month(fitting_year, month) { fail Flaw.no_such_day }
   DateValue { year, month, day: number }
+}
+
+// Checks that a date can fall in the range, and gives a two-digit year its century. If the range is
+// so wide that several centuries fit, any of them would be a guess, so the year stays as written.
+fn place_within(date: DateValue, years: YearRange) -> DateValue fails Flaw {
+  match date.year {
+    :unknown => date
+    :full(year) if years.first <= year <= years.last => date
+    :full(_) => fail Flaw.year_out_of_range
+    :short(ending) => {
+      if years.first + (ending - years.first).floor_mod(100) > years.last {
+        fail Flaw.year_out_of_range
+      }
+
+      // Of the years that end in 00, only every fourth has a 29 February.
+      period = if ending == 0 and date.month == 2 and date.day == 29 { 400 } else { 100 }
+      earliest = years.first + (ending - years.first).floor_mod(period)
+      if earliest > years.last { fail Flaw.no_such_day }
+      if earliest + period <= years.last {
+        date
+      } else {
+        DateValue { ..date, year: :full(earliest) }
+      }
+    }
+  }
 }
 
 // Reads a pattern such as "DD/MM/YYYY" or "YYMMDD", which is also how a convention prints.

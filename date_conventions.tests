@@ -74,6 +74,32 @@ test "the caller chooses the century" {
   expect date("DD/MM/YYYY", "03/04/1812").to_date_from(1950) == time.Date.of(1812, 4, 3)
 }
 
+fn within(first: Int, last: Int, convention: Str, text: Str) -> Text {
+  years = YearRange(first, last) catch _ { panic("a valid range") }
+  "{pattern(convention).parse_within(text, years)}"
+}
+
+test "a range includes its first year and its last" {
+  expect within(1995, 2005, "MM/YYYY", "01/1995") == "January 1995"
+  expect within(1995, 2005, "MM/YYYY", "12/2005") == "December 2005"
+  expect within(1995, 2005, "MM/YYYY", each("12/1994", "01/2006")) fails :year_out_of_range
+  expect within(1995, 2005, "MM/YY", each("12/94", "01/06")) fails :year_out_of_range
+}
+
+test "a range gives a two-digit year its century only if just one fits" {
+  expect within(1925, 2024, "DD/MM/YY", "25/12/24") == "25 December 2024"
+  expect within(1924, 2023, "DD/MM/YY", "25/12/24") == "25 December 1924"
+  expect within(1924, 2024, "DD/MM/YY", "25/12/24") == "25 December '24"
+  expect within(1924, 2024, "DD/MM/YY", "25/12/50") == "25 December 1950"
+}
+
+test "29 February '00 needs a leap year in the range" {
+  expect within(1900, 2100, "DD/MM/YY", "29/02/00") == "29 February 2000"
+  expect within(1600, 2000, "DD/MM/YY", "29/02/00") == "29 February '00"
+  expect within(each(1601, 1900), 1999, "DD/MM/YY", "29/02/00") fails :no_such_day
+  expect within(1901, 1999, "DD/MM/YY", "29/02/00") fails :year_out_of_range
+}
+
 test "a pattern needs a month, no field twice and one separator" {
   text = each(
     "",

@@ -1,6 +1,7 @@
 // Compares the reader of dates with a plain model, on what it refuses as well as what it reads. The
 // model works from a convention's pattern, and shares no code or table with the reader.
-import conventions { Convention, DateConvention, DateValue, Flaw, Year }
+import conventions { Convention, DateConvention, DateValue, Flaw, Year, YearRange }
+import time
 
 type Answer = date(DateValue) | refused(Flaw)
 
@@ -89,6 +90,53 @@ test "a date with any one character added, changed or dropped is read as the mod
       for dropped in 0..=min(1, good.size - at) {
         texts = strays.map(stray => "{good[..at]}{stray}{good[at + dropped..]}")
         expect_as_model(texts, order, mark)
+      }
+    }
+  }
+}
+
+// Tries each year of the range in turn.
+fn model_within(text: Str, order: Str, first: Int, last: Int) -> Answer {
+  answer = model(text, order, "/")
+  :date(date) = answer else return answer
+  if date.year is :unknown { return answer }
+
+  var fitting = List<Int>()
+  for year in first..=last {
+    if date.year == :full(year) or date.year == :short(year % 100) { fitting.push(year) }
+  }
+
+  if fitting.is_empty() { return :refused(:year_out_of_range) }
+  fitting.retain(year => time.Date.of(year, date.month, date.day else 1) is not none)
+  match fitting {
+    [] => :refused(:no_such_day)
+    [year] => :date(DateValue { ..date, year: :full(year) })
+    else => answer
+  }
+}
+
+const range_ends = [0, 99, 100, 1601, 1900, 1901, 1924, 1999, 2000, 2023, 2024, 2300, 9900, 9999]
+
+test "within a range, dates are read as the model reads them" {
+  order = each(orders)
+  convention = DateConvention.read(order) else panic("a valid pattern")
+  var texts = Set<Text>()
+  for year in ["0000", "0024", "1900", "1999", "2000", "2001", "2023", "2024", "9999", "20xx"] {
+    for (day, month) in [("28", "02"), ("29", "02"), ("30", "02"), ("29", "03"), ("01", "13")] {
+      dated = order.replace("YYYY", year).replace("YY", year[2..])
+      texts.add(dated.replace("MM", month).replace("DD", day))
+    }
+  }
+
+  for at, first in range_ends {
+    for last in range_ends[at..] {
+      years = YearRange(first, last)
+      for text in texts {
+        actual = Answer.date(convention.parse_within(text, years)) catch flaw {
+          Answer.refused(flaw)
+        }
+
+        expect (years, text, actual) == (years, text, model_within(text, order, first, last))
       }
     }
   }
