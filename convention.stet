@@ -38,21 +38,26 @@ pub fn is_blank(entry: Str) -> Bool {
   entry.chars.all(c => c.is_space())
 }
 
+fn read_entry<C: Convention>(convention: C, entry: Str, years: YearRange?) -> C.Value fails Flaw {
+  text = unicode.trim(entry)
+  if years is some(range) { convention.parse_within(text, range) } else { convention.parse(text) }
+}
+
 // Returns none if the entry is blank, or if the convention can read it.
-pub fn flaw_in<C: Convention>(convention: C, entry: Str) -> Flaw? {
-  claim (result is none) == (is_blank(entry) or convention.parse(unicode.trim(entry)) succeeds)
-  claim if result is some(flaw) { convention.parse(unicode.trim(entry)) fails flaw }
+pub fn flaw_in<C: Convention>(convention: C, entry: Str, years: YearRange? = none) -> Flaw? {
+  claim (result is none) == (is_blank(entry) or read_entry(convention, entry, years) succeeds)
+  claim if result is some(flaw) { read_entry(convention, entry, years) fails flaw }
 
   if is_blank(entry) { return none }
-  _ = convention.parse(unicode.trim(entry)) catch flaw { return flaw }
+  _ = read_entry(convention, entry, years) catch flaw { return flaw }
   none
 }
 
 // Returns none if the entry is blank, or if the convention can't read it.
-pub fn value_of<C: Convention>(convention: C, entry: Str) -> C.Value? {
-  claim (result is none) == (is_blank(entry) or flaw_in(convention, entry) is not none)
-  claim if result is some(value) { convention.parse(unicode.trim(entry)) == value }
+pub fn value_of<C: Convention>(convention: C, entry: Str, years: YearRange? = none) -> C.Value? {
+  claim (result is none) == (is_blank(entry) or flaw_in(convention, entry, years) is not none)
+  claim if result is some(value) { read_entry(convention, entry, years) == value }
 
   if is_blank(entry) { return none }
-  convention.parse(unicode.trim(entry)) catch _ { none }
+  read_entry(convention, entry, years) catch _ { none }
 }

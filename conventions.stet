@@ -43,15 +43,17 @@ pub type Rejection<C: Convention> = elimination.Rejection<C>
 pub type BadEntry = elimination.BadEntry
 
 // Works out how a batch writes its dates. A candidate survives if it can read all but `allowed_bad`
-// of the entries that aren't blank.
+// of the entries that aren't blank. With `years`, it can't read a date outside them, and a
+// two-digit year takes its century from them if just one fits.
 pub fn dates(
   take batch: List<Text>,
   allowed_bad: Size = 0,
   candidates: [DateConvention] = DateConvention.usual(),
+  years: YearRange? = none,
 ) -> Findings<DateConvention> {
-  claim findings.follows_from(result, old batch, allowed_bad, candidates)
+  claim findings.follows_from(result, old batch, allowed_bad, candidates, years)
 
-  findings.examine(batch, allowed_bad, candidates)
+  findings.examine(batch, allowed_bad, candidates, years)
 }
 
 // The same for numbers. Their values are exact, and are of type `decimal.Unbounded`. If no
@@ -66,9 +68,13 @@ pub fn numbers(
     old batch,
     allowed_bad,
     candidates else candidates_for(old batch),
+    none,
   )
 
-  if candidates is some(passed) { return findings.examine(batch, allowed_bad, passed) }
+  if candidates is some(passed) {
+    return findings.examine(batch, allowed_bad, passed, years: none)
+  }
+
   chosen = candidates_for(batch)
-  findings.examine(batch, allowed_bad, chosen)
+  findings.examine(batch, allowed_bad, chosen, years: none)
 }

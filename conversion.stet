@@ -1,5 +1,6 @@
 // Converts the entries on which the survivors agree.
 import ./convention { Convention, is_blank, value_of }
+import ./year_range { YearRange }
 
 pub type Outcome<Value> =
   | converted(Value)  // Every survivor reads it as this value.
@@ -7,9 +8,11 @@ pub type Outcome<Value> =
   | bad               // No survivor can read it.
   | blank
 
-pub spec fn disagree_on<C: Convention>(survivors: [C], entry: Str) -> Bool {
+pub spec fn disagree_on<C: Convention>(survivors: [C], entry: Str, years: YearRange?) -> Bool {
   opaque
-  any each in survivors { value_of(each, entry) != value_of(survivors[0], entry) }
+  any each in survivors {
+    value_of(each, entry, years) != value_of(survivors[0], entry, years)
+  }
 }
 
 // What each outcome promises about its entry. Only one of them can be true of an entry.
@@ -17,22 +20,27 @@ pub spec fn is_outcome_of<C: Convention>(
   outcome: Outcome<C.Value>,
   entry: Str,
   survivors: [C],
+  years: YearRange?,
 ) -> Bool {
   match outcome {
     :converted(value) => survivors.size > 0
-      and every each in survivors { value_of(each, entry) == value }
-    :disputed => disagree_on(survivors, entry)
-    :bad => not is_blank(entry) and every each in survivors { value_of(each, entry) is none }
+      and every each in survivors { value_of(each, entry, years) == value }
+    :disputed => disagree_on(survivors, entry, years)
+    :bad => not is_blank(entry) and every each in survivors { value_of(each, entry, years) is none }
     :blank => is_blank(entry)
   }
 }
 
-pub fn outcome_of<C: Convention>(entry: Str, survivors: [C]) -> Outcome<C.Value> {
-  claim is_outcome_of(result, entry, survivors)
+pub fn outcome_of<C: Convention>(
+  entry: Str,
+  survivors: [C],
+  years: YearRange?,
+) -> Outcome<C.Value> {
+  claim is_outcome_of(result, entry, survivors, years)
 
   if is_blank(entry) { return :blank }
   if survivors.is_empty() { return :bad }
-  first = value_of(survivors[0], entry)
-  if survivors[1..].any(other => value_of(other, entry) != first) { return :disputed }
+  first = value_of(survivors[0], entry, years)
+  if survivors[1..].any(other => value_of(other, entry, years) != first) { return :disputed }
   if first is some(value) { :converted(value) } else { :bad }
 }

@@ -1,5 +1,6 @@
 // Tries each candidate on a batch, and keeps those that explain it.
 import ./convention { Convention, Flaw, flaw_in }
+import ./year_range { YearRange }
 
 // An entry that a convention can't read. The index is its place in the batch, from 0.
 pub data BadEntry { index: Size, flaw: Flaw }
@@ -7,14 +8,19 @@ pub data BadEntry { index: Size, flaw: Flaw }
 // `ruled_out_by` has the convention's first bad entries: one more than were allowed.
 pub data Rejection<C: Convention> { convention: C, ruled_out_by: List<BadEntry> }
 
-pub spec fn bad_count<C: Convention>(convention: C, batch: [Text]) -> Int {
-  batch.count(entry => flaw_in(convention, entry) is not none)
+pub spec fn bad_count<C: Convention>(convention: C, batch: [Text], years: YearRange?) -> Int {
+  batch.count(entry => flaw_in(convention, entry, years) is not none)
 }
 
 // Says that these are different entries of the batch, and that each has the flaw that it names.
-pub spec fn are_bad<C: Convention>(entries: [BadEntry], convention: C, batch: [Text]) -> Bool {
+pub spec fn are_bad<C: Convention>(
+  entries: [BadEntry],
+  convention: C,
+  batch: [Text],
+  years: YearRange?,
+) -> Bool {
   (every bad in entries {
-    bad.index < batch.size and flaw_in(convention, batch[bad.index]) == bad.flaw
+    bad.index < batch.size and flaw_in(convention, batch[bad.index], years) == bad.flaw
   }) and (every at in 1..entries.size { entries[at - 1].index < entries[at].index })
 }
 
@@ -23,9 +29,10 @@ pub spec fn are_first_bad<C: Convention>(
   entries: [BadEntry],
   convention: C,
   batch: [Text],
+  years: YearRange?,
 ) -> Bool {
-  are_bad(entries, convention, batch)
-    and every at, bad in entries { bad_count(convention, batch[..bad.index]) == at }
+  are_bad(entries, convention, batch, years)
+    and every at, bad in entries { bad_count(convention, batch[..bad.index], years) == at }
 }
 
 // Returns the entries that a convention can't read, and stops at the first that's over the
@@ -34,16 +41,19 @@ pub fn find_bad_entries<C: Convention>(
   convention: C,
   batch: [Text],
   allowed_bad: Size,
+  years: YearRange?,
 ) -> List<BadEntry> {
-  claim result.size == min(bad_count(convention, batch), allowed_bad + 1)
-  claim are_first_bad(result, convention, batch)
+  claim result.size == min(bad_count(convention, batch, years), allowed_bad + 1)
+  claim are_first_bad(result, convention, batch, years)
 
   var found = List<BadEntry>()
   for index, entry in batch {
-    invariant found.size == bad_count(convention, batch[..index]) and found.size <= allowed_bad
-    invariant are_first_bad(found, convention, batch) and every bad in found { bad.index < index }
+    invariant found.size == bad_count(convention, batch[..index], years)
+      and found.size <= allowed_bad
+    invariant are_first_bad(found, convention, batch, years)
+      and every bad in found { bad.index < index }
 
-    flaw = flaw_in(convention, entry) else continue
+    flaw = flaw_in(convention, entry, years) else continue
     found.push(BadEntry { index, flaw })
     if found.size > allowed_bad { return found }
   }
@@ -56,18 +66,19 @@ pub fn eliminate<C: Convention>(
   batch: [Text],
   candidates: [C],
   allowed_bad: Size,
+  years: YearRange?,
 ) -> (List<C>, List<Rejection<C>>) {
-  claim result.0 == candidates.filter(each => bad_count(each, batch) <= allowed_bad)
+  claim result.0 == candidates.filter(each => bad_count(each, batch, years) <= allowed_bad)
   claim result.1.map(each => each.convention)
-    == candidates.filter(each => bad_count(each, batch) > allowed_bad)
+    == candidates.filter(each => bad_count(each, batch, years) > allowed_bad)
   claim every each in result.1 {
     each.ruled_out_by.size == allowed_bad + 1
-      and are_first_bad(each.ruled_out_by, each.convention, batch)
+      and are_first_bad(each.ruled_out_by, each.convention, batch, years)
   }
 
   var survivors = List<C>(), rejected = List<Rejection<C>>()
   for convention in candidates {
-    bad_entries = find_bad_entries(convention, batch, allowed_bad)
+    bad_entries = find_bad_entries(convention, batch, allowed_bad, years)
     if bad_entries.size <= allowed_bad {
       survivors.push(convention)
     } else {

@@ -9,19 +9,21 @@ import ./disputes { Reading, agree_on, are_readings_of, pick_examples, readings_
 import ./elimination {
   BadEntry, Rejection, are_bad, are_first_bad, bad_count, eliminate, find_bad_entries,
 }
+import ./year_range { YearRange }
 
 pub type Findings<C: Convention> {
   pub readonly batch: List<Text>,
   pub readonly allowed_bad: Size,
+  pub readonly years: YearRange?,  // The range that the caller gave for dates, if any.
   pub readonly survivors: List<C>,
   pub readonly rejected: List<Rejection<C>>,
   pub readonly outcomes: List<Outcome<C.Value>>,  // There's one for each entry of the batch.
 }
   claim @outcomes.size == @batch.size
-  claim every index, entry in @batch { is_outcome_of(@outcomes[index], entry, @survivors) }
+  claim every index, entry in @batch { is_outcome_of(@outcomes[index], entry, @survivors, @years) }
   claim every each in @rejected {
     each.ruled_out_by.size == @allowed_bad + 1
-      and are_first_bad(each.ruled_out_by, each.convention, @batch)
+      and are_first_bad(each.ruled_out_by, each.convention, @batch, @years)
   }
 
 pub type Verdict =
@@ -49,37 +51,40 @@ pub spec fn follows_from<C: Convention>(
   batch: [Text],
   allowed_bad: Int,
   candidates: [C],
+  years: YearRange?,
 ) -> Bool {
   found.batch == batch
     and found.allowed_bad == allowed_bad
-    and found.survivors == candidates.filter(each => bad_count(each, batch) <= allowed_bad)
+    and found.years == years
+    and found.survivors == candidates.filter(each => bad_count(each, batch, years) <= allowed_bad)
     and found.rejected.map(each => each.convention)
-      == candidates.filter(each => bad_count(each, batch) > allowed_bad)
+      == candidates.filter(each => bad_count(each, batch, years) > allowed_bad)
 }
 
 pub fn examine<C: Convention>(
   take batch: List<Text>,
   allowed_bad: Size,
   candidates: [C],
+  years: YearRange?,
 ) -> Findings<C> {
-  claim follows_from(result, old batch, allowed_bad, candidates)
+  claim follows_from(result, old batch, allowed_bad, candidates, years)
 
-  (survivors, rejected) = eliminate(batch, candidates, allowed_bad)
-  outcomes = batch.map(entry => outcome_of(entry, survivors))
-  Findings { batch, allowed_bad, survivors, rejected, outcomes }
+  (survivors, rejected) = eliminate(batch, candidates, allowed_bad, years)
+  outcomes = batch.map(entry => outcome_of(entry, survivors, years))
+  Findings { batch, allowed_bad, years, survivors, rejected, outcomes }
 }
 
 // Says that there's a survivor, and that one of them reads something unless the batch is all blank.
-spec fn is_explained<C: Convention>(batch: [Text], survivors: [C]) -> Bool {
+spec fn is_explained<C: Convention>(batch: [Text], survivors: [C], years: YearRange?) -> Bool {
   survivors.size > 0
     and ((every entry in batch { is_blank(entry) }) or any entry in batch {
-      any each in survivors { value_of(each, entry) is not none }
+      any each in survivors { value_of(each, entry, years) is not none }
     })
 }
 
 pub fn Findings.verdict(self) -> Verdict {
-  claim (result == :unexplained) == not is_explained(@batch, @survivors)
-  claim (result == :ambiguous) == any entry in @batch { disagree_on(@survivors, entry) }
+  claim (result == :unexplained) == not is_explained(@batch, @survivors, @years)
+  claim (result == :ambiguous) == any entry in @batch { disagree_on(@survivors, entry, @years) }
 
   if @survivors.is_empty() or @is_unreadable() {
     :unexplained
@@ -101,12 +106,12 @@ fn Findings.is_unreadable(self) -> Bool {
 // blank entry, and for each of the bad entries that were allowed.
 pub fn Findings.values(self) -> List<C.Value?> fails Unsettled {
   claim succeeds
-    == (is_explained(@batch, @survivors)
-      and every entry in @batch { not disagree_on(@survivors, entry) })
+    == (is_explained(@batch, @survivors, @years)
+      and every entry in @batch { not disagree_on(@survivors, entry, @years) })
 
   claim if succeeds {
     result.size == @batch.size and every each in @survivors {
-      every index, entry in @batch { result[index] == value_of(each, entry) }
+      every index, entry in @batch { result[index] == value_of(each, entry, @years) }
     }
   }
 
@@ -167,8 +172,8 @@ pub fn Findings.examples(self) -> List<Size> {
   claim every index in result { index < @batch.size and @outcomes[index] is :disputed }
   claim every a in @survivors {
     every b in @survivors {
-      if agree_on(a, b, @batch, result) {
-        every entry in @batch { value_of(a, entry) == value_of(b, entry) }
+      if agree_on(a, b, @batch, result, @years) {
+        every entry in @batch { value_of(a, entry, @years) == value_of(b, entry, @years) }
       }
     }
   }
@@ -178,23 +183,24 @@ pub fn Findings.examples(self) -> List<Size> {
     if outcome is :disputed { disputed.has(index) }
   }
 
-  pick_examples(disputed, @batch, @survivors)
+  pick_examples(disputed, @batch, @survivors, @years)
 }
 
 // Returns each way that the survivors read an entry. Once you know which is right, examine the
-// batch again with the same allowance, and that reading's conventions as the candidates.
+// batch again with the same allowance and years, and that reading's conventions as the candidates.
 pub fn Findings.readings(self, index: Size) -> List<Reading<C>> {
   require index < @batch.size
-  claim are_readings_of(result, @batch[index], @survivors)
+  claim are_readings_of(result, @batch[index], @survivors, @years)
 
-  readings_of(@batch[index], @survivors)
+  readings_of(@batch[index], @survivors, @years)
 }
 
 // Returns all of the entries that a convention can't read, whether or not it survived.
 pub fn Findings.bad_entries(self, convention: C) -> List<BadEntry> {
-  claim result.size == bad_count(convention, @batch) and are_bad(result, convention, @batch)
+  claim result.size == bad_count(convention, @batch, @years)
+    and are_bad(result, convention, @batch, @years)
 
-  find_bad_entries(convention, @batch, @batch.size)
+  find_bad_entries(convention, @batch, @batch.size, @years)
 }
 
 // Returns the first of the rejected conventions that have the fewest bad entries. When nothing
@@ -204,8 +210,9 @@ pub fn Findings.closest(self) -> C? {
   claim if result is some(closest) {
     any at, each in @rejected {
       each.convention == closest and every other_at, other in @rejected {
-        bad_count(other.convention, @batch) > bad_count(closest, @batch)
-          or (bad_count(other.convention, @batch) == bad_count(closest, @batch) and other_at >= at)
+        bad_count(other.convention, @batch, @years) > bad_count(closest, @batch, @years)
+          or (bad_count(other.convention, @batch, @years) == bad_count(closest, @batch, @years)
+            and other_at >= at)
       }
     }
   }

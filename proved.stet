@@ -210,7 +210,7 @@ pub proof fn no_sign_is_guessed(
 proof fn opposites_have_as_many_bad_entries(convention: NumberConvention, batch: List<Text>) {
   require every entry in batch { flaw_in(convention, entry) returns _ }
   require every entry in batch { flaw_in(opposite(convention), entry) returns _ }
-  claim bad_count(opposite(convention), batch) == bad_count(convention, batch)
+  claim bad_count(opposite(convention), batch, none) == bad_count(convention, batch, none)
 
   prove every entry in batch {
     (flaw_in(opposite(convention), entry) is none) == (flaw_in(convention, entry) is none)

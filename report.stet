@@ -8,6 +8,7 @@ const names_per_line = 5
 // rejected convention. A list of entries is cut off after `max_listed`, and says how many are left.
 pub fn Findings.report(self, max_listed: Size = 10) -> Text {
   var lines: List<Text> = [@headline()]
+  if @years is some(years) { lines.push("Years: {years}") }
   if @unit() is some(unit) { lines.push("Unit: {spelled_out(unit)}") }
   if not @is_unreadable() {
     add_section(edit lines, "Surviving:", name_lines(@survivors, "  "))

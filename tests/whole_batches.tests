@@ -1,5 +1,5 @@
 // Generated batches, drawn from entries that are often ambiguous, through the public calls.
-import conventions { Convention, Findings, NumberConvention, dates, numbers }
+import conventions { Convention, Findings, NumberConvention, YearRange, dates, numbers }
 
 const date_entries: List<Text> = [
   "03/04/05", "03/03/04", "03/04/03", "05/05/05", "25/04/24", "04/25/24", "99/12/31", "03/04",
@@ -58,11 +58,12 @@ fn check_answered<C: Convention>(answered: Findings<C>, truth: Findings<C>) {
 }
 
 test "answering the examples leaves no date in dispute" (picks: List<Pick>, allowed: Allowance) {
-  found = dates(drawn(date_entries, picks), allowed)
+  years: YearRange? = each(none, YearRange(2003, 2024), YearRange(1904, 2004))
+  found = dates(drawn(date_entries, picks), allowed, years: years)
   check_lists(found)
   for real in found.survivors {
-    answered = dates(found.batch, allowed, after_answers(found, real))
-    check_answered(answered, dates(found.batch, allowed, [real]))
+    answered = dates(found.batch, allowed, after_answers(found, real), years)
+    check_answered(answered, dates(found.batch, allowed, [real], years))
   }
 }
 
