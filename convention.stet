@@ -8,9 +8,9 @@ pub trait Convention: Owned + Copy + Equal + Shown {
   // The text has no whitespace around it.
   parse(self, text: Str) -> Self.Value fails Flaw uses nothing
 
-  // Like `parse`, for a value that has to fall in these years. That's no limit if it has no year.
-  parse_within(self, text: Str, _years: YearRange) -> Self.Value fails Flaw uses nothing {
-    @parse(text)
+  // Places a value that `parse` gave in a range of years. One that has no year is left as it is.
+  place_within(take value: Self.Value, _years: YearRange) -> Self.Value fails Flaw uses nothing {
+    value
   }
 
   // The unit that's written in text which `parse` reads, if there is one.
@@ -38,9 +38,11 @@ pub fn is_blank(entry: Str) -> Bool {
   entry.chars.all(c => c.is_space())
 }
 
-fn read_entry<C: Convention>(convention: C, entry: Str, years: YearRange?) -> C.Value fails Flaw {
-  text = unicode.trim(entry)
-  if years is some(range) { convention.parse_within(text, range) } else { convention.parse(text) }
+// This is inline because a call for each entry and candidate slows down a batch of dates.
+inline fn read_entry<C: Convention>(convention: C, entry: Str, years: YearRange?) -> C.Value
+    fails Flaw {
+  value = convention.parse(unicode.trim(entry))
+  if years is some(range) { C.place_within(value, range) } else { value }
 }
 
 // Returns none if the entry is blank, or if the convention can read it.

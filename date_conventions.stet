@@ -137,8 +137,29 @@ pub DateConvention is Convention {
     existing_date(year, month, day)
   }
 
-  fn parse_within(self, text: Str, years: YearRange) -> DateValue fails Flaw {
-    place_within(@parse(text), years)
+  // Checks that a date can fall in the range, and gives a two-digit year its century. If several
+  // centuries fit, any of them would be a guess, so the year stays as written.
+  fn place_within(take date: DateValue, years: YearRange) -> DateValue fails Flaw {
+    match date.year {
+      :unknown => date
+      :full(year) if years.first <= year <= years.last => date
+      :full(_) => fail Flaw.year_out_of_range
+      :short(ending) => {
+        if years.first + (ending - years.first).floor_mod(100) > years.last {
+          fail Flaw.year_out_of_range
+        }
+
+        // Of the years that end in 00, only every fourth has a 29 February.
+        period = if ending == 0 and date.month == 2 and date.day == 29 { 400 } else { 100 }
+        earliest = years.first + (ending - years.first).floor_mod(period)
+        if earliest > years.last { fail Flaw.no_such_day }
+        if earliest + period <= years.last {
+          date
+        } else {
+          DateValue { ..date, year: :full(earliest) }
+        }
+      }
+    }
   }
 }
 
@@ -160,31 +181,6 @@ fn existing_date(year: Year, month: Int, day: Int?) -> DateValue fails Flaw {
 
   if number < 1 or number > time.days_in_month(fitting_year, month) { fail Flaw.no_such_day }
   DateValue { year, month, day: number }
-}
-
-// Checks that a date can fall in the range, and gives a two-digit year its century. If the range is
-// so wide that several centuries fit, any of them would be a guess, so the year stays as written.
-fn place_within(date: DateValue, years: YearRange) -> DateValue fails Flaw {
-  match date.year {
-    :unknown => date
-    :full(year) if years.first <= year <= years.last => date
-    :full(_) => fail Flaw.year_out_of_range
-    :short(ending) => {
-      if years.first + (ending - years.first).floor_mod(100) > years.last {
-        fail Flaw.year_out_of_range
-      }
-
-      // Of the years that end in 00, only every fourth has a 29 February.
-      period = if ending == 0 and date.month == 2 and date.day == 29 { 400 } else { 100 }
-      earliest = years.first + (ending - years.first).floor_mod(period)
-      if earliest > years.last { fail Flaw.no_such_day }
-      if earliest + period <= years.last {
-        date
-      } else {
-        DateValue { ..date, year: :full(earliest) }
-      }
-    }
-  }
 }
 
 // Reads a pattern such as "DD/MM/YYYY" or "YYMMDD", which is also how a convention prints.

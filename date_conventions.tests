@@ -76,7 +76,7 @@ test "the caller chooses the century" {
 
 fn within(first: Int, last: Int, convention: Str, text: Str) -> Text {
   years = YearRange(first, last) catch _ { panic("a valid range") }
-  "{pattern(convention).parse_within(text, years)}"
+  "{DateConvention.place_within(pattern(convention).parse(text), years)}"
 }
 
 test "a range includes its first year and its last" {

@@ -132,7 +132,9 @@ test "within a range, dates are read as the model reads them" {
     for last in range_ends[at..] {
       years = YearRange(first, last)
       for text in texts {
-        actual = Answer.date(convention.parse_within(text, years)) catch flaw {
+        actual = Answer.date(
+          DateConvention.place_within(convention.parse(text), years)
+        ) catch flaw {
           Answer.refused(flaw)
         }
 
