@@ -140,20 +140,36 @@ pub DateConvention is Convention {
   // Checks that a date can fall in the range, and gives a two-digit year its century. If several
   // centuries fit, any of them would be a guess, so the year stays as written.
   fn place_within(take date: DateValue, years: YearRange) -> DateValue fails Flaw {
+    spec written = old date
+    spec is_real = is_on_calendar(written.year, written.month, written.day)
+
+    claim never panics
+    claim if is_real {
+      succeeds
+        == (written.year is :unknown or any year: time.Year { could_fall_in(year, written, years) })
+    }
+
+    claim if is_real and succeeds { is_placed(result, written, years) }
+    claim (fails :year_out_of_range)
+      == (written.year is not :unknown
+        and every year: time.Year { not is_inside(year, written.year, years) })
+
     match date.year {
       :unknown => date
       :full(year) if years.first <= year <= years.last => date
       :full(_) => fail Flaw.year_out_of_range
       :short(ending) => {
-        if years.first + (ending - years.first).floor_mod(100) > years.last {
-          fail Flaw.year_out_of_range
-        }
+        first_inside = years.first + (ending - years.first).floor_mod(100)
+        if first_inside > years.last { fail Flaw.year_out_of_range }
+        prove is_inside(first_inside, written.year, years)
 
         // Of the years that end in 00, only every fourth has a 29 February.
         period = if ending == 0 and date.month == 2 and date.day == 29 { 400 } else { 100 }
         earliest = years.first + (ending - years.first).floor_mod(period)
         if earliest > years.last { fail Flaw.no_such_day }
+        prove if is_real { could_fall_in(earliest, written, years) }
         if earliest + period <= years.last {
+          prove if is_real { could_fall_in(earliest + period, written, years) }
           date
         } else {
           DateValue { ..date, year: :full(earliest) }

@@ -70,3 +70,31 @@ spec fn is_on_calendar(year: Year, month: Int, day: Int?) -> Bool {
 
   1 <= month <= 12 and 1 <= (day else 1) <= last_day
 }
+
+// Says that the year is in the range, and is the one that was written or ends in its two digits.
+pub spec fn is_inside(year: Int, written: Year, years: YearRange) -> Bool {
+  years.first <= year <= years.last and match written {
+    :full(number) => year == number
+    :short(ending) => year % 100 == ending
+    :unknown => false
+  }
+}
+
+// Says the same of the date's year, and that the calendar has the date in that year.
+pub spec fn could_fall_in(year: time.Year, date: DateValue, years: YearRange) -> Bool {
+  is_inside(year, date.year, years) and is_on_calendar(:full(year), date.month, date.day)
+}
+
+// Says that `placed` is what was written, with a full year if just one of the range could be meant.
+pub spec fn is_placed(placed: DateValue, written: DateValue, years: YearRange) -> Bool {
+  placed.month == written.month and placed.day == written.day and match placed.year {
+    :full(year) => every other: time.Year {
+      could_fall_in(other, written, years) == (other == year)
+    }
+    :short(_) => placed.year == written.year and any earlier: time.Year {
+      could_fall_in(earlier, written, years)
+        and any later: time.Year { could_fall_in(later, written, years) and earlier < later }
+    }
+    :unknown => written.year is :unknown
+  }
+}
