@@ -2,7 +2,7 @@
 // for its proofs.
 import unicode
 import ./convention { Convention, flaw_in, is_blank, value_of }
-import ./conventions { DateConvention, NumberConvention, Outcome, dates, numbers }
+import ./conventions { DateConvention, NumberConvention, Outcome, YearRange, dates, numbers }
 import ./date_conventions
 import ./elimination { bad_count }
 import ./number_candidates { candidates_for }
@@ -26,14 +26,15 @@ pub proof fn no_date_is_wrong(
   batch: List<Text>,
   allowed_bad: Size,
   candidates: [DateConvention],
+  years: YearRange?,
   real: DateConvention,
 ) {
   require candidates.has(real)
-  require batch.count(entry => flaw_in(real, entry) is not none) <= allowed_bad
+  require batch.count(entry => flaw_in(real, entry, years) is not none) <= allowed_bad
 
-  claim if dates(batch, allowed_bad, candidates) returns found {
+  claim if dates(batch, allowed_bad, candidates, years) returns found {
     every index, outcome in found.outcomes {
-      if value_of(real, batch[index]) returns truth { is_faithful(outcome, truth) }
+      if value_of(real, batch[index], years) returns truth { is_faithful(outcome, truth) }
     }
   }
 }
@@ -60,13 +61,14 @@ pub proof fn date_values_are_real(
   batch: List<Text>,
   allowed_bad: Size,
   candidates: [DateConvention],
+  years: YearRange?,
   real: DateConvention,
 ) {
   require candidates.has(real)
-  require batch.count(entry => flaw_in(real, entry) is not none) <= allowed_bad
+  require batch.count(entry => flaw_in(real, entry, years) is not none) <= allowed_bad
 
-  claim if dates(batch, allowed_bad, candidates) returns found {
-    if found.values() returns values { are_real(values, batch, real) }
+  claim if dates(batch, allowed_bad, candidates, years) returns found {
+    if found.values() returns values { are_real(values, batch, real, years) }
   }
 }
 
@@ -81,13 +83,20 @@ pub proof fn number_values_are_real(
   require batch.count(entry => flaw_in(real, entry) is not none) <= allowed_bad
 
   claim if numbers(batch, allowed_bad, candidates) returns found {
-    if found.values() returns values { are_real(values, batch, real) }
+    if found.values() returns values { are_real(values, batch, real, none) }
   }
+
+  if numbers(batch, allowed_bad, candidates) returns found { prove found.survivors.has(real) }
 }
 
-spec fn are_real<C: Convention>(values: [C.Value?], batch: [Text], real: C) -> Bool {
+spec fn are_real<C: Convention>(
+  values: [C.Value?],
+  batch: [Text],
+  real: C,
+  years: YearRange?,
+) -> Bool {
   values.size == batch.size
-    and every index, entry in batch { values[index] == value_of(real, entry) }
+    and every index, entry in batch { values[index] == value_of(real, entry, years) }
 }
 
 // An import never loses a whole batch unawares. If `values()` succeeds on one that isn't empty or
@@ -96,10 +105,11 @@ pub proof fn some_date_is_given(
   batch: List<Text>,
   allowed_bad: Size,
   candidates: [DateConvention],
+  years: YearRange?,
 ) {
   require any entry in batch { not is_blank(entry) }
 
-  claim if dates(batch, allowed_bad, candidates) returns found {
+  claim if dates(batch, allowed_bad, candidates, years) returns found {
     if found.values() returns values {
       any value in values { value is not none }
     }
