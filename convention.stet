@@ -41,6 +41,15 @@ pub fn is_blank(entry: Str) -> Bool {
 // This is inline because a call for each entry and candidate slows down a batch of dates.
 inline fn read_entry<C: Convention>(convention: C, entry: Str, years: YearRange?) -> C.Value
     fails Flaw {
+  claim if years is none {
+    succeeds == (convention.parse(unicode.trim(entry)) succeeds)
+      and if succeeds { convention.parse(unicode.trim(entry)) == result }
+  }
+
+  claim every flaw: Flaw {
+    if convention.parse(unicode.trim(entry)) fails flaw { fails flaw }
+  }
+
   value = convention.parse(unicode.trim(entry))
   if years is some(range) { C.place_within(value, range) } else { value }
 }

@@ -1,9 +1,12 @@
 // The harm that must never happen, stated for the two calls that users make. This file is only here
 // for its proofs.
+import time
 import unicode
 import ./convention { Convention, flaw_in, is_blank, value_of }
-import ./conventions { DateConvention, NumberConvention, Outcome, YearRange, dates, numbers }
-import ./date_conventions
+import ./conventions {
+  DateConvention, DateValue, NumberConvention, Outcome, YearRange, dates, numbers,
+}
+import ./date_conventions { could_fall_in, is_placed, means }
 import ./elimination { bad_count }
 import ./number_candidates { candidates_for }
 import ./number_conventions {
@@ -141,11 +144,77 @@ pub proof fn no_date_is_invented(
   claim if dates(batch, allowed_bad, candidates) returns found {
     every index, outcome in found.outcomes {
       if outcome is :converted(date) {
+        every each in found.survivors { means(each, unicode.trim(batch[index]), date) }
+      }
+    }
+  }
+}
+
+// With a range, all that can be added to what the entry spells is the one century that fits.
+pub proof fn no_century_is_guessed(
+  batch: List<Text>,
+  allowed_bad: Size,
+  candidates: [DateConvention],
+  years: YearRange,
+) {
+  claim if dates(batch, allowed_bad, candidates, years) returns found {
+    every index, outcome in found.outcomes {
+      if outcome is :converted(date) {
         every each in found.survivors {
-          date_conventions.means(each, unicode.trim(batch[index]), date)
+          any written: DateValue {
+            means(each, unicode.trim(batch[index]), written) and is_placed(date, written, years)
+          }
         }
       }
     }
+  }
+}
+
+// No converted date has a year outside the range. A year is left with two digits only if the range
+// is over a hundred years long, and so has a year with every ending.
+pub proof fn no_year_is_outside_the_range(
+  batch: List<Text>,
+  allowed_bad: Size,
+  candidates: [DateConvention],
+  years: YearRange,
+) {
+  claim if dates(batch, allowed_bad, candidates, years) returns found {
+    every outcome in found.outcomes {
+      if outcome is :converted(date) {
+        match date.year {
+          :full(year) => years.first <= year <= years.last
+          :short(_) => years.last - years.first >= 100
+          :unknown => true
+        }
+      }
+    }
+  }
+}
+
+// A range that's right does no harm. If an entry was written for a day in one of its years, it's
+// still read, and is never moved to another day or century.
+pub proof fn a_date_in_the_range_is_kept(
+  convention: DateConvention,
+  entry: Str,
+  written: DateValue,
+  real_year: time.Year,
+  years: YearRange,
+) {
+  require value_of(convention, entry) == written
+  require could_fall_in(real_year, written, years)
+
+  claim value_of(convention, entry, years) is some(date)
+    and date.month == written.month
+    and date.day == written.day
+    and (date.year == :full(real_year) or date.year == written.year)
+}
+
+// A range changes nothing for an entry that's bad without one, or for a convention with no year.
+pub proof fn a_range_is_only_about_years(convention: DateConvention, entry: Str, years: YearRange) {
+  claim if flaw_in(convention, entry) is some(flaw) { flaw_in(convention, entry, years) == flaw }
+  claim if not convention.fields.has(:year) and not convention.fields.has(:short_year) {
+    flaw_in(convention, entry, years) == flaw_in(convention, entry)
+      and value_of(convention, entry, years) == value_of(convention, entry)
   }
 }
 
