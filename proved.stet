@@ -6,7 +6,7 @@ import ./convention { Convention, flaw_in, is_blank, value_of }
 import ./conventions {
   DateConvention, DateValue, NumberConvention, Outcome, YearRange, dates, numbers,
 }
-import ./date_conventions { could_fall_in, is_placed, means }
+import ./date_conventions { could_fall_in, is_inside, is_placed, means }
 import ./elimination { bad_count }
 import ./number_candidates { candidates_for }
 import ./number_conventions {
@@ -207,6 +207,21 @@ pub proof fn a_date_in_the_range_is_kept(
     and date.month == written.month
     and date.day == written.day
     and (date.year == :full(real_year) or date.year == written.year)
+}
+
+// Any other entry with a year is a bad one, and its year is blamed just when that's outside.
+pub proof fn a_date_outside_the_range_is_bad(
+  convention: DateConvention,
+  entry: Str,
+  written: DateValue,
+  years: YearRange,
+) {
+  require value_of(convention, entry) == written and written.year is not :unknown
+
+  claim (flaw_in(convention, entry, years) is none)
+    == any year: time.Year { could_fall_in(year, written, years) }
+  claim (flaw_in(convention, entry, years) == :year_out_of_range)
+    == every year: time.Year { not is_inside(year, written.year, years) }
 }
 
 // A range changes nothing for an entry that's bad without one, or for a convention with no year.
