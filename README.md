@@ -19,7 +19,7 @@ fn main() {
 The report says that DD/MM/YYYY and MM/DD/YYYY both survive, and asks what `03/04/2024` means. demo/main.stet goes on to answer such a question.
 
 ## The calls
-`dates(batch, allowed_bad, candidates)` and `numbers(batch, allowed_bad, candidates)` take a `List<Text>`, and return `Findings`. A convention survives if it can read all but `allowed_bad` of the entries, which is 0 by default. Blank entries don't count, and whitespace around an entry is ignored. Indexes start at 0, though the report numbers entries from 1.
+`dates(batch, allowed_bad, candidates, years)` and `numbers(batch, allowed_bad, candidates)` take a `List<Text>`, and return `Findings`. A convention survives if it can read all but `allowed_bad` of the entries, which is 0 by default. Blank entries don't count, and whitespace around an entry is ignored. Indexes start at 0, though the report numbers entries from 1.
 
 | In `Findings` | What it is |
 |-|-|
@@ -27,23 +27,40 @@ The report says that DD/MM/YYYY and MM/DD/YYYY both survive, and asks what `03/0
 | `values()` | A value for each entry, with none for a blank or a bad one. It fails unless the batch is settled |
 | `outcomes` | For each entry, `:converted(value)`, `:disputed`, `:bad` or `:blank`. An ambiguous batch still converts what its survivors agree on |
 | `unit()` | The unit that the converted entries carry, such as `$`, or none if none carries one. The report has it on its second line |
+| `years` | The range of years that you gave, or none. The report has it on its second line |
 | `survivors` | The conventions whose bad entries are within the allowance |
 | `rejected` | The others, each with the entries that it was `ruled_out_by`: its first bad ones, one more than were allowed |
 | `disputed()`, `bad()` | The indexes of the entries with that outcome |
 | `examples()` | The indexes of a few disputed entries. Knowing what they mean leaves nothing in dispute |
-| `readings(index)` | Each way that the survivors read an entry. Pass the right one's `conventions` as the `candidates` of a new call, with the same `allowed_bad` |
+| `readings(index)` | Each way that the survivors read an entry. Pass the right one's `conventions` as the `candidates` of a new call, with the same `allowed_bad` and `years` |
 | `bad_entries(convention)` | Every entry that a convention can't read, and why |
 | `closest()` | The rejected convention with the fewest bad entries, or the first of a tie. It's none if nothing was rejected |
 | `report(max_listed)` | A summary for a person to read. It shows every example, and each other list of entries stops at `max_listed`, which is 10 by default |
 
 Keep `allowed_bad` small. The more you allow, the more entries it takes to rule a convention out, and an entry is disputed if one survivor reads it and another takes it for a bad one. If you allow as many as there are entries, nothing is ruled out. A batch in which nothing can be read is then unexplained, though every candidate survives it.
 
+## A range of years
+`01/05/24` could be 1 May '24 or 24 May '01. If you know which years a column covers, say so:
+
+```stet
+years = conventions.YearRange(2020, 2030)
+for value in conventions.dates(["01/05/24", "25/12/24"], years: years).values() {
+  if value is some(date) { Console.print("{date}") }  // 1 May 2024, and then 25 December 2024
+}
+```
+Both years are included. `YearRange` fails with `InvalidYearRange` if either is outside 0 to 9999, or if the first is after the last.
+- An entry that a convention would put in another year is a bad one, which "would have a year outside the range". It counts against the allowance. An entry that's bad with no range keeps its reason.
+- A two-digit year is inside if a year of the range ends in those digits, and takes its century from that year. In a range of over a hundred years several may fit, and then none is guessed: with 1920 to 2030, `50` is 1950, while `24` stays '24.
+- A convention with no year, such as DD/MM, reads as it does with no range.
+
+**A range that's too narrow can rule out the real convention.** The batch may then be unexplained, or it may settle under a wrong one with no warning. With 2020 to 2030, `25/12/19` settles as 19 December 2025, even if it was written for Christmas 2019. So if you're unsure, make the range wider.
+
 ## The candidates
 A convention prints as a pattern, and `DateConvention.read("YYYY-DD-MM")` or `NumberConvention.read("(#.###,##)")` makes one from its pattern. `usual()` on either type lists the defaults, to which a batch of numbers can add. Candidates that you pass are the only ones tried.
 
 **Dates** are in digits, separated by `/`, `-`, `.`, a space or nothing. The default orders are day-month-year, month-day-year and year-month-day, with four- or two-digit years; day and month in either order, if they have a separator; and month and four-digit year in either order. **DDMM, MMDD, MM/YY, YY/MM and YYYY-DD-MM are only tried if you pass them.** So by default `2010` and `0930` are bad entries, and the card expiry `03/27` is 27 March, with no warning.
 
-A `DateValue` has just the parts that were written. `to_date()` gives a `time.Date` if it's complete, and `to_date_from(1950)` also puts a two-digit year between 1950 and 2049.
+A `DateValue` has just the parts that were written, and the century if a range gave it one. `to_date()` gives a `time.Date` if it's complete, and `to_date_from(1950)` also puts a year that still has two digits between 1950 and 2049.
 
 **Numbers** have a point or a comma as the decimal mark. They're grouped by commas, points, spaces or apostrophes, in the Indian way (`12,34,567`) or not at all. Negatives are `-5`, `5-` or `(5)`. A decimal mark needs a digit after it, so `.5` and `5,00-` are numbers, while `5.` and the round price `5,-` are bad entries. A value is an exact `decimal.Unbounded`, which has `to<Usd>()`, `int()` and `float()`.
 
@@ -69,9 +86,9 @@ Month names, times of day and exponents aren't read, so an entry that has one is
 These are proved for every call that returns.
 
 **Reading one entry**
-- An entry is blank exactly when it has nothing but whitespace. Any other is read by a convention exactly as its `parse` reads the trimmed text, and `parse` never panics.
+- An entry is blank exactly when it has nothing but whitespace. With no range, any other is read by a convention exactly as its `parse` reads the trimmed text, and `parse` never panics.
 - Text is read as a date exactly when it's the convention's fields, in order, with their widths and its separator, and the calendar has such a date. The value has those parts and no others. date_grammar.stet states this.
-- `to_date` gives a date exactly when all of it was written. `to_date_from` adds only the century that the caller chose.
+- `to_date` gives a date exactly when the value has a day and a full year. `to_date_from` adds only the century that the caller chose.
 - Text is read as a number exactly when its sign (which may be CR or DR), unit, grouping and decimal mark are the convention's, it has a digit, and any decimal mark has a digit after it and no letter just before it. Any unit but `%` may be left out. Its sign and every one of its digits, in order and on the same side of the point, are what `decimal.Unbounded.read` is given. number_grammar.stet states this.
 
 **The batch**
@@ -84,10 +101,18 @@ These are proved for every call that returns.
 - The examples are disputed entries, and survivors that agree on all of them agree on the whole batch.
 - `verdict()`, `disputed()`, `bad()`, `readings`, `bad_entries` and `closest()` give what the table above says, with nothing left out. Only a candidate that you pass twice is listed twice.
 
-**Where the proofs stop.** They take as given that `unicode.trim` removes just the whitespace at each end, and that `Unbounded.read` keeps the value of the digits that it's given. They don't say which flaw an unreadable entry gets, which pattern names which convention, or which characters are letters.
+**A range of years**
+- `YearRange` refuses just the ranges described above, and never panics.
+- No converted date has a year outside the range. Its year is left with two digits only if the range is over a hundred years long.
+- A converted date is what its entry spells under every survivor, with at most a century added. That's added exactly when the range has just one year in which the date could fall.
+- A date with a year is read exactly when it could fall in a year of the range. It "would have a year outside the range" exactly when the range has no year that is the one written, or ends in its two digits.
+- A range changes nothing for a convention with no year, or for the reason of an entry that's bad without one.
+- What's proved of the batch holds with a range too, where an entry outside it counts as one of the real convention's bad entries.
+
+**Where the proofs stop.** They take as given that `unicode.trim` removes just the whitespace at each end, and that `Unbounded.read` keeps the value of the digits that it's given. Apart from a year outside the range, they don't say which flaw an unreadable entry gets, which pattern names which convention, or which characters are letters.
 
 **Only tested**
-- The points just above. Both readers are compared with plain models that start from the pattern, on text that they should refuse as well as read: all 90 conventions for dates, with their flaws, all 45 for numbers with no unit, and 60 with units, some of which look like CR or DR. That model also finds that no text has two values under one convention. A number's flaw is checked by examples.
+- The points just above. Both readers are compared with plain models that start from the pattern, on text that they should refuse as well as read: all 90 conventions for dates, with their flaws, each order of their fields under 105 ranges, all 45 for numbers with no unit, and 60 with units, some of which look like CR or DR. That model also finds that no text has two values under one convention. A number's flaw is checked by examples.
 - That the defaults are the 48 and the 27 described above. A test names each one, and another checks that no default reads four bare digits as a date.
 - Which candidates a batch's units, CR and DR add, and in what order. What `with_unit` gives, and which units it refuses.
 - That a batch with no unit, CR or DR gets the findings and the report of the usual 27.
@@ -95,4 +120,4 @@ These are proved for every call that returns.
 
 **Checked at run time:** that `readings` is given an index in the batch, and that a convention which you build makes sense.
 
-A million entries take about 0.3 s when few conventions survive, and about 5 s when 27 for numbers do, as with plain integers. When nothing survives, `closest()` and the report read the whole batch under every candidate, which takes about 5 s more for each unit in it. The scripts in test/ and slow/ time them.
+A million entries take about 0.3 s when few conventions survive, with a range or without, and about 5 s when 27 for numbers do, as with plain integers. When nothing survives, `closest()` and the report read the whole batch under every candidate, which takes about 5 s more for each unit in it. The scripts in test/ and slow/ time them.

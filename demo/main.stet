@@ -26,8 +26,9 @@ fn main() {
     reading => reading.value is some(date) and date.to_date() == time.Date.of(2024, 4, 3)
   ) else panic("3 April is one of the readings")
 
+  answered = conventions.dates(dates.batch, dates.allowed_bad, answer.conventions, dates.years)
   Console.print("\nWith that answer, the dates are:")
-  for value in conventions.dates(dates.batch, dates.allowed_bad, answer.conventions).values() {
+  for value in answered.values() {
     if value is some(date) { Console.print("  {date}") }
   }
 }
