@@ -57,6 +57,8 @@ pub proof fn no_number_is_wrong(
       if value_of(real, batch[index]) returns truth { is_faithful(outcome, truth) }
     }
   }
+
+  if numbers(batch, allowed_bad, candidates) returns found { prove found.survivors.has(real) }
 }
 
 // If `values()` succeeds on such a batch, it has just what `real` says for each entry.
