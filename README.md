@@ -83,36 +83,40 @@ The known units are `$ € £ ¥ ₹ R$ kr zł USD EUR GBP CHF JPY INR CAD AUD %
 Month names, times of day and exponents aren't read, so an entry that has one is bad.
 
 ## What's proved, and what's tested
-These are proved for every call that returns.
+The rules below are proved for every call that returns. That a call never panics is proved only where a rule says so.
 
 **Reading one entry**
-- An entry is blank exactly when it has nothing but whitespace. With no range, any other is read by a convention exactly as its `parse` reads the trimmed text, and `parse` never panics.
-- Text is read as a date exactly when it's the convention's fields, in order, with their widths and its separator, and the calendar has such a date. The value has those parts and no others. date_grammar.stet states this.
+- An entry is blank exactly when it has nothing but whitespace. Any other is trimmed, and read by the convention's `parse`, which never panics.
+- Text is read as a date exactly when it has the convention's fields, in order, with their widths and its separator, and the calendar has such a date. The value has those parts and no others. date_grammar.stet has the full rule.
 - `to_date` gives a date exactly when the value has a day and a full year. `to_date_from` adds only the century that the caller chose.
-- Text is read as a number exactly when its sign (which may be CR or DR), unit, grouping and decimal mark are the convention's, it has a digit, and any decimal mark has a digit after it and no letter just before it. Any unit but `%` may be left out. Its sign and every one of its digits, in order and on the same side of the point, are what `decimal.Unbounded.read` is given. number_grammar.stet states this.
+- Text is read as a number exactly when it has a digit, and its sign, unit, grouping and decimal mark fit the convention. Any unit but `%` may be left out. A decimal mark needs a digit after it, and can't directly follow a letter. number_grammar.stet has the full rule.
+- A number keeps its sign and all of its digits, in order and on the same side of the decimal mark.
 
 **The batch**
 - A candidate survives exactly when its bad entries are within the allowance. Every other candidate is listed as rejected, with its first bad entries, one more than the allowance.
-- An entry is converted exactly when there are survivors and they all read it as the same value. `values()` succeeds exactly when there are survivors, they agree on every entry, and they read at least one unless the batch is empty or all blank. It then gives what each of them reads.
-- When `values()` succeeds on a batch that isn't empty or all blank, it gives at least one value.
-- If the batch's real convention is a candidate, and its bad entries are within the allowance, then no entry is converted to anything else, in `outcomes` or by `values()`, and no good entry is called bad. `NumberConvention.usual()` has just the conventions with no unit, CR or DR, and all of them are tried if you pass no candidates.
-- Units aren't mixed. Each converted entry, as the first survivor reads it, has no unit or the one that `unit()` gives, and `unit()` gives one only if a converted entry has it.
-- If you pass no candidates, an amount that a survivor reads as signed by CR or DR is converted only if it's zero.
+- An entry is converted exactly when there are survivors and they all read it as the same value.
+- `values()` succeeds exactly when the batch is settled, and gives what the survivors read. That's at least one value, unless the batch is empty or all blank.
+- No value is wrong and no good entry is called bad, **if** the batch's real convention is a candidate and its bad entries are within the allowance. Otherwise a batch can settle under a wrong convention.
+- If you pass no candidates, `numbers` tries every convention that has no unit, CR or DR, and those are just what `NumberConvention.usual()` lists. Which others it tries, and which `dates` tries, is only tested.
+- Units aren't mixed: each converted entry has no unit or the one that `unit()` gives, and `unit()` gives one only if a converted entry has it. If survivors differ on an entry's unit, the first one's counts.
+- If you pass no candidates, an amount signed by CR or DR is converted only if it's zero.
 - The examples are disputed entries, and survivors that agree on all of them agree on the whole batch.
 - `verdict()`, `disputed()`, `bad()`, `readings`, `bad_entries` and `closest()` give what the table above says, with nothing left out. Only a candidate that you pass twice is listed twice.
 
 **A range of years**
 - `YearRange` refuses just the ranges described above, and never panics.
-- No converted date has a year outside the range. Its year is left with two digits only if the range is over a hundred years long.
-- A converted date is what its entry spells under every survivor, with at most a century added. That's added exactly when the range has just one year in which the date could fall.
-- A date with a year is read exactly when it could fall in a year of the range. It "would have a year outside the range" exactly when the range has no year that is the one written, or ends in its two digits.
-- A range changes nothing for a convention with no year, or for the reason of an entry that's bad without one.
-- What's proved of the batch holds with a range too, where an entry outside it counts as one of the real convention's bad entries.
+- No converted date has a year outside the range. A year keeps two digits only if the range is over a hundred years long.
+- A converted date is what its entry spells under every survivor. A two-digit year gains a century exactly when the date could fall in just one year of the range, and nothing else is added.
+- A date with a year is read exactly when it could fall in a year of the range. It "would have a year outside the range" exactly when no year of the range matches its four digits, or ends in its two.
+- A range changes nothing for a convention with no year, and an entry that's bad without a range keeps its reason.
+- The rules for the batch hold with a range too. But a correct date outside the range counts as a bad entry, so more of those than the allowance rule out the real convention.
 
-**Where the proofs stop.** They take as given that `unicode.trim` removes just the whitespace at each end, and that `Unbounded.read` keeps the value of the digits that it's given. Apart from a year outside the range, they don't say which flaw an unreadable entry gets, which pattern names which convention, or which characters are letters.
+**Where the proofs stop.** They take as given that `unicode.trim` removes just the whitespace at each end, and that `Unbounded.read` keeps the value of the digits that it's given. They don't say which pattern names which convention, or which characters are letters. Nor do they say which reason a bad entry gets, except for a year outside the range.
 
 **Only tested**
-- The points just above. Both readers are compared with plain models that start from the pattern, on text that they should refuse as well as read: all 90 conventions for dates, with their flaws, each order of their fields under 105 ranges, all 45 for numbers with no unit, and 60 with units, some of which look like CR or DR. That model also finds that no text has two values under one convention. A number's flaw is checked by examples.
+- The points just above. Both readers are compared with plain models that start from the pattern, on text that they should refuse as well as read.
+  - For dates, that covers all 90 conventions, with the reasons for bad entries, and each order of their fields under 105 ranges.
+  - For numbers, it covers all 45 conventions with no unit, and 60 with units, some of which look like CR or DR. It also finds that no text has two values under one convention. The reason for a bad number is checked by examples.
 - That the defaults are the 48 and the 27 described above. A test names each one, and another checks that no default reads four bare digits as a date.
 - Which candidates a batch's units, CR and DR add, and in what order. What `with_unit` gives, and which units it refuses.
 - That a batch with no unit, CR or DR gets the findings and the report of the usual 27.
