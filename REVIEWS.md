@@ -25,3 +25,26 @@ Each follows a rule or a gap that README.md or NOTES.md names, and each could hu
 6. **Should a tie for `closest()` favor a convention that fails only on the year?** With 2020 to 2030, `1999-01-02`, `1999-03-04` reports "Closest is DD/MM/YYYY", and that each entry "doesn't have that form". The real trouble, that YYYY-MM-DD is outside the range, is on the report's last line.
 7. **Is two minutes too long for the report on a column of mixed currencies?** A million amounts such as `$1,234.25`, taking the 16 known currencies in turn, are found unexplained in 0.1 s, and `report()` then takes 129 s. The README's figure of 5 s for each unit comes to 80 s, and its first example prints the report whenever a batch isn't settled.
 8. **The century in a long range,** which is NOTES.md's open question. With 1920 to 2030 and DD/MM/YY, `25/12/24`, `25/12/50` are settled, but only the second has a century. So `to_date()` gives none for some rows of a settled column of birth dates.
+
+## 2027-01-07, at bd4baa2
+A second review of the same code, of what the first left out. No new bug. The first review's bug hasn't been fixed.
+
+### What was tried
+All of it through built callers that aren't committed.
+- 6,000 batches of numbers against a new model. Half had passed candidates, some shuffled or repeated, with 41 custom units such as `Rs.`, `R`, `CRC` and `د.إ`. Survivors, outcomes, `ruled_out_by`, "has a different unit", `unit()`, `closest()`, and the report's rejected names and quoted entries all matched. Every such pattern read back as its convention.
+- Answering the examples one at a time, as the README says, for the 3,031 of those that were ambiguous. Each ended with the chosen convention's values, within four rounds.
+- Rules 11 and 13, against builds from before units (52b7b2e) and before ranges (1c4914f). On 6,000 batches each, the findings and the reports were identical, and a million entries took about as long.
+- About 100 batches by hand, mostly what real exports have and what only resembles a date or an amount.
+- Conventions that a caller builds, `to<Usd>()`, `int()` and `float()` at their limits, eight columns in tasks at once, 100,000 small batches, allowances of 5% to 100% of a batch, `stet prove deps` in a caller, and `stet release` on a copy.
+
+### Slow, but not minutes
+The README's timings don't cover these. Whoever fixes the first review's bug could time them too.
+- **Stray currencies slow `examples()` and the report as well.** Take a million amounts such as `1,250`, with that bug's 16 strays and `allowed_bad: 100`. `numbers` takes 27 s, `examples()` 27 s more, and `report()` 32 s more. With `n/a` in place of the strays, each takes under 2 s.
+- **Entries that have a known unit but aren't numbers.** On a million round prices, `€ 0,-` to `€ 999999,-`, `numbers` takes 11 s, though nothing survives. With `€ 1,00` in front of them it takes 0.08 s, and before there were units it took 0.03 s.
+
+### For the owner to decide
+Each follows a rule or a gap that README.md or NOTES.md names. The worst are first.
+1. **Should the allowance excuse an entry in another currency, when other entries leave their unit out?** A ledger may give each section's currency on its first line only. With 1 allowed, `€1.250,00`, `2.500`, `3.100`, `$1,250.00`, `80.00`, `$300.00` settles as none, 2.5, 3.1, 1250, 80 and 300, with the unit `$`. So €2,500 becomes $2.50. Rule 9 holds only for the units that are written.
+2. **Should `with_unit` refuse other ways to write a sign?** `500.00 Dr.` is a bad entry by default, so a user may try `with_unit("Dr.")`. That's accepted, though `Dr` is refused, and `500.00 Dr.`, `20.00` then settle as 500 and 20, with the debit's sign lost. So are `D`, `DB` and the en dash, under which `–5`, `6` settle as 5 and 6.
+3. **Should a trailing plus be a sign when the batch has no trailing minus?** The counts `10,000+`, `500+`, `1,000,000+` mean "at least", and settle as exact numbers.
+4. **Should README.md warn of fiscal years, as it does of card expiries?** `2009-10`, `2010-11`, `2011-12` settle as October 2009, November 2010 and December 2011, even with 2000 to 2030.
