@@ -112,6 +112,30 @@ test "a unit that isn't known is read only if its conventions are passed" {
   expect shown(numbers(["5 IDR"], candidates: [pattern("####.##IDR DR")]).values()) == ["5"]
 }
 
+test "rupees with a point after their sign aren't fractions" {
+  rupees: List<Text> = ["₹.500", "₹.250", "₹.1200"]
+  expect numbers(rupees).verdict() == :unexplained and numbers(rupees).rejected.size == 27
+  expect shown(numbers(rupees, candidates: NumberConvention.with_unit("₹.")).values())
+    == ["500", "250", "1200"]
+
+  soles = numbers(["S/.500", "S/.250"], candidates: NumberConvention.with_unit("S/"))
+  expect soles.verdict() == :unexplained and soles.rejected.size == 90
+}
+
+test "a point after the rupee sign makes a bad entry, if one is allowed" {
+  found = numbers(["₹500", "₹.250", "₹1200"], allowed_bad: 1)
+  expect shown(found.values()) == ["500", "-", "1200"] and found.unit() == "₹"
+  expect found.survivors.size == 27 and found.rejected.size == 27
+  expect numbers(["₹.500"], 0, [pattern("-$####.##")]).report().contains("doesn't have that form")
+  expect numbers(["$.50"], 0, [pattern("-₹####.##")]).report().contains("has a different unit")
+}
+
+test "a decimal mark is read after a dollar, a pound, a euro, a space or a sign" {
+  expect shown(numbers([each("$.50", "£.50", "€,50", "R$,50", ".5%")]).values()) == ["0.5"]
+  expect numbers(["¥.500"]).verdict() == :unexplained
+  expect shown(numbers(["₹ .50", "₹-.50", "₹0.50"]).values()) == ["0.5", "-0.5", "0.5"]
+}
+
 test "the unit comes from the converted entries, and not from the survivors" {
   expect numbers(["5", "", " 6 kr "]).unit() == "kr"
   expect numbers(["$1,250", "980"]).unit() is none
