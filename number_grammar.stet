@@ -60,16 +60,14 @@ spec fn signed_part(convention: NumberConvention, text: Str, layout: Layout) -> 
   if layout is :unit_outside { without_unit(text, convention.unit) else text } else { text }
 }
 
-// Returns none unless the text has the unit on its side. No mark can directly follow a letter.
+// Returns none unless the text has the unit on its side. A mark can directly follow only $, £ or €.
 spec fn without_unit(text: Str, unit: Unit?) -> Str? {
   wanted = try unit
   if wanted.side is :after { return unicode.trim(try text.strip_suffix(wanted.symbol)) }
   rest = try text.strip_prefix(wanted.symbol)
-  if rest.bytes is ['.' | ',', ..] and units.ends_in_letter(wanted.symbol) {
-    none
-  } else {
-    unicode.trim(rest)
-  }
+  may_touch_mark =
+    wanted.symbol.ends_with("$") or wanted.symbol.ends_with("£") or wanted.symbol.ends_with("€")
+  if rest.bytes is ['.' | ',', ..] and not may_touch_mark { none } else { unicode.trim(rest) }
 }
 
 // Returns none unless the text is marked as negative in this style.

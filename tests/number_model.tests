@@ -179,13 +179,14 @@ test "no number is read from an entry that has a point or a comma with no digit 
   for index, outcome in found.outcomes { expect (batch[index], outcome) == (batch[index], :bad) }
 }
 
-// Takes each pair off the ends of the text in turn. A mark that's left mustn't touch a letter.
+// Takes each pair off the ends of the text in turn. A mark that's left may touch a sign, or a unit
+// that ends in $, £ or €.
 fn peeled(text: Str, layers: [(Text, Text)]) -> Text? {
   var rest: Text = text
   for (before, after) in layers {
     inner = try rest.strip_prefix(before)?.strip_suffix(after)
-    follows_letter = before.char_list().last() is some(c) and unicode.is_letter(c)
-    if follows_letter and (inner.starts_with(".") or inner.starts_with(",")) { return none }
+    needs_gap = before.char_list().last() is some(c) and c is not '-' | '+' | '(' | '$' | '£' | '€'
+    if needs_gap and (inner.starts_with(".") or inner.starts_with(",")) { return none }
     rest = unicode.trim(inner) + ""
   }
 

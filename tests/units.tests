@@ -1,0 +1,35 @@
+// What a unit may do to a number, tried with every character that a unit could have.
+import conventions { Convention, NumberConvention, Side, Unit }
+
+// The first two planes, which have all of Unicode's signs and symbols.
+fn characters() -> List<Char> {
+  List.filled_by(0x2_0000, code => u32(code)).filter_map(Char.of)
+}
+
+fn pattern(text: Str) -> NumberConvention {
+  NumberConvention.read(text) else panic("a valid pattern")
+}
+
+// Returns none if the unit is refused.
+fn with_unit(plain: NumberConvention, symbol: Str, side: Side) -> NumberConvention? {
+  unit = Unit.new(symbol, side) catch _ { return none }
+  NumberConvention { ..plain, unit }
+}
+
+fn number(convention: NumberConvention, text: Str) -> Text? {
+  "{convention.parse(text)}" catch _ { none }
+}
+
+test "a decimal mark that touches a unit is read only if the unit ends in $, £ or €" {
+  (plain, mark) = each((pattern("-#,###.##"), "."), (pattern("-#.###,##"), ","))
+  start = each("", "S", "$")
+  for last in characters() {
+    symbol = "{start}{last}"
+    convention = with_unit(plain, symbol, :before) else continue
+    touching = ["{symbol}{mark}500", "-{symbol}{mark}500"].map(text => number(convention, text))
+    expected: List<Text?> = if last is '$' | '£' | '€' { ["0.5", "-0.5"] } else { [none, none] }
+    expect (symbol, touching) == (symbol, expected)
+    expect number(convention, "{symbol} {mark}500") == "0.5"
+    expect number(convention, "{symbol}-{mark}500") == "-0.5"
+  }
+}
