@@ -17,6 +17,7 @@
 11. A batch with no unit, CR or DR gets the findings and the report that the usual 27 candidates give it, about as fast.
 12. No converted date has a year outside the range that I gave.
 13. With no range, every batch gets the findings and the report that it got before there were ranges, about as fast.
+14. No number is read from an entry whose decimal mark directly follows a unit, unless that unit ends in `$`, `£` or `€`.
 
 ## Other rules
 - An example is an entry of the batch, shown with each way that the survivors read it. No made-up values are offered.
@@ -35,9 +36,8 @@
 - No-break and thin spaces count as a grouping space, ’ as an apostrophe, and − as a minus.
 - A leading plus is read under every negative style, so `+5` is 5 under the CR and DR styles too. A trailing one is read only with a trailing minus. There may be space between a sign and its digits.
 - CR or DR may be on either side of a unit that follows the digits, and needs no space: `5 USD CR`, `5 CR USD` and `5CR` are all read.
-- A combining mark counts as a letter before a decimal mark, so `रु.500` is never a half. With a space or a sign between, as in `kr .50` and `kr-.50`, the mark is read.
 - "Has a different unit" is only for a known unit on the convention's own side. Under `-$####.##`, `5 €` and `Kč5` don't have that form.
-- An entry's own unit decides whether its decimal mark follows a letter. So `$.50` "has a different unit" under `-kr####.##`, while `kr.500`, which is no number, "doesn't have that form" under `-$####.##`.
+- An entry's own unit decides whether a decimal mark may follow it. So `$.50` "has a different unit" under `-₹####.##`, while `₹.500`, which is no number, "doesn't have that form" under `-$####.##`.
 - If candidates that I pass agree on an entry's value but not on its unit, as `IDR` and `I` with DR can, the findings give the first survivor's.
 - Numbers are compared by value, so 1.50 is 1.5 and -0 is 0.
 - Only whitespace is blank. A placeholder such as -, n/a or NULL is a bad entry, and counts against the allowance.

@@ -67,7 +67,7 @@ A `DateValue` has just the parts that were written, and the century if a range g
 **Units.** A number convention may have one unit, before or after its digits, as in `-$#,###.##`, `(#.###,##€)` and `-####.##%`.
 - The sign may be inside or outside the unit, with or without space: `-$5`, `$-5`, `$(5)`, `5- €`. Units match exactly, in letter case too.
 - An entry may leave out any unit but `%`. A unit never scales a value, so `4.5%` is 4.5.
-- A decimal mark can't directly follow a letter, so `$.50` is a half and `kr.500` never is.
+- A decimal mark may directly follow a unit only if that ends in `$`, `£` or `€`. So `$.50` is a half, while `kr.500` and `₹.500` are bad entries, unless you pass the unit `kr.` or `₹.`. With a space or a sign between, as in `₹ .50` and `₹-.50`, the mark is read.
 - A unit is only what was written. **`$` doesn't tell which dollar,** nor `kr` which crown.
 - An entry that would be read but for another known unit "has a different unit".
 
@@ -89,7 +89,7 @@ The rules below are proved for every call that returns. That a call never panics
 - An entry is blank exactly when it has nothing but whitespace. Any other is trimmed, and read by the convention's `parse`, which never panics.
 - Text is read as a date exactly when it has the convention's fields, in order, with their widths and its separator, and the calendar has such a date. The value has those parts and no others. date_grammar.stet has the full rule.
 - `to_date` gives a date exactly when the value has a day and a full year. `to_date_from` adds only the century that the caller chose.
-- Text is read as a number exactly when it has a digit, and its sign, unit, grouping and decimal mark fit the convention. Any unit but `%` may be left out. A decimal mark needs a digit after it, and can't directly follow a letter. number_grammar.stet has the full rule.
+- Text is read as a number exactly when it has a digit, and its sign, unit, grouping and decimal mark fit the convention. Any unit but `%` may be left out. A decimal mark needs a digit after it, and can directly follow a unit only if that ends in `$`, `£` or `€`. number_grammar.stet has the full rule.
 - A number keeps its sign and all of its digits, in order and on the same side of the decimal mark.
 
 **The batch**
@@ -111,7 +111,7 @@ The rules below are proved for every call that returns. That a call never panics
 - A range changes nothing for a convention with no year, and an entry that's bad without a range keeps its reason.
 - The rules for the batch hold with a range too. But a correct date outside the range counts as a bad entry, so more of those than the allowance rule out the real convention.
 
-**Where the proofs stop.** They take as given that `unicode.trim` removes just the whitespace at each end, and that `Unbounded.read` keeps the value of the digits that it's given. They don't say which pattern names which convention, or which characters are letters. Nor do they say which reason a bad entry gets, except for a year outside the range.
+**Where the proofs stop.** They take as given that `unicode.trim` removes just the whitespace at each end, and that `Unbounded.read` keeps the value of the digits that it's given. They don't say which pattern names which convention. Nor do they say which reason a bad entry gets, except for a year outside the range.
 
 **Only tested**
 - The points just above. Both readers are compared with plain models that start from the pattern, on text that they should refuse as well as read.

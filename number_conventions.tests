@@ -117,10 +117,10 @@ test "any unit but % may be left out, and none scales a value" {
   expect number(each("-####.##%", "-%####.##"), "0.05") fails :wrong_shape
 }
 
-test "a decimal mark can't directly follow a letter" {
+test "a decimal mark can directly follow a dollar sign, but not most units" {
   expect number("-$####.##", "$.50") == "0.5" and number("-R$####,##", "R$,50") == "0.5"
   expect number("-kr####.##", each("kr .50", "kr+.50")) == "0.5"
-  unit = each("kr", "zł", "Kc\u{30c}", "रु")
+  unit = each("kr", "zł", "Kc\u{30c}", "रु", "₹", "S/", "Rs.", "%")
   expect number("-{unit}####.##", each("{unit}.500", "-{unit}.500")) fails :wrong_shape
   expect number("-{unit}####,##", "{unit},50") fails :wrong_shape
 }
@@ -142,7 +142,7 @@ test "an entry has a different unit only if that's all that's wrong with it" {
   expect number("-#,###.##", "€6.00") fails :wrong_shape
 }
 
-test "an entry's own unit decides whether its decimal mark follows a letter" {
+test "an entry's own unit decides whether a decimal mark may follow it" {
   expect number("-kr####.##", "$.50") fails :different_unit
   expect number("-$####.##", "kr.500") fails :wrong_shape
 }

@@ -41,19 +41,14 @@ pub fn strip_unit(text: Str, unit: Unit) -> Str? {
 
   if unit.side is :after { return unicode.trim(try text.strip_suffix(unit.symbol)) }
   rest = try text.strip_prefix(unit.symbol)
-
-  // The point in kr.500 ends an abbreviation, so that isn't a half.
-  if (rest.starts_with(".") or rest.starts_with(",")) and ends_in_letter(unit.symbol) {
-    return none
-  }
+  if (rest.starts_with(".") or rest.starts_with(",")) and not unit.may_touch_mark() { return none }
 
   unicode.trim(rest)
 }
 
-// An accent or a vowel sign is part of the letter before it.
-pub fn ends_in_letter(text: Str) -> Bool {
-  last = text.chars.next_back() else return false
-  unicode.is_letter(last) or unicode.category(last) is :nonspacing_mark | :spacing_mark
+// $.50 is a half, but the point in kr.500 or ₹.500 may just end the unit.
+fn Unit.may_touch_mark(self) -> Bool {
+  @symbol.ends_with("$") or @symbol.ends_with("£") or @symbol.ends_with("€")
 }
 
 // None begins or ends with CR, DR or a point, which `markings_of` relies on.
