@@ -101,6 +101,24 @@ test "a bare number among percentages is a bad entry" {
   expect shown(numbers(batch, allowed_bad: 1).values()) == ["5", "-", "7"]
 }
 
+test "a bare number among cents, or among parts of a hundred or a thousand, is a bad entry" {
+  (unit, batch): (Str, List<Text>) = each(
+    ("¢", ["50¢", "1.25"]),
+    ("‰", ["5‰", "0.05"]),
+    ("％", ["5％", "0.05"]),
+    ("¢/kWh", ["12¢/kWh", "0.14"]),
+  )
+  found = numbers(batch, candidates: NumberConvention.with_unit(unit))
+  expect found.verdict() == :unexplained and found.rejected.size == 90
+}
+
+test "dollars among cents can be allowed as bad entries, while crowns may leave their unit out" {
+  cents = numbers(["50¢", "75¢", "1.25"], 1, NumberConvention.with_unit("¢"))
+  expect shown(cents.values()) == ["50", "75", "-"] and cents.survivors.size == 45
+  crowns = numbers(["500 Kč", "300"], candidates: NumberConvention.with_unit("Kč"))
+  expect shown(crowns.values()) == ["500", "300"]
+}
+
 test "a unit that isn't known is read only if its conventions are passed" {
   crowns: List<Text> = ["1 250,50 Kč", "-80 Kč"]
   expect numbers(crowns).verdict() == :unexplained and numbers(crowns).rejected.size == 27
