@@ -40,15 +40,20 @@ spec fn sides_of(convention: NumberConvention, text: Str, layout: Layout) -> (St
   digits.cut_text(if convention.decimal_mark is :point { "." } else { "," })
 }
 
-// What's left without the sign and the unit. Any unit but % may be left out.
+// What's left without the sign and the unit. A unit that's a fraction can't be left out.
 spec fn bare_digits(convention: NumberConvention, text: Str, layout: Layout) -> Str? {
   (style, unit) = (convention.negative, convention.unit)
   match layout {
     :unit_outside => unicode.trim(without_sign(try without_unit(text, unit), style))
     :unit_inside => without_unit(unicode.trim(without_sign(text, style)), unit)
-    :no_unit if unit is some(needed) and needed.symbol == "%" => none
+    :no_unit if unit is some(needed) and is_fraction(needed.symbol) => none
     :no_unit => unicode.trim(without_sign(text, style))
   }
+}
+
+// Says that a unit has a sign for cents, or for parts of a hundred, a thousand or ten thousand.
+pub spec fn is_fraction(symbol: Str) -> Bool {
+  any c in symbol.chars { c is '%' | '％' | '\u{66a}' | '‰' | '‱' | '¢' }
 }
 
 spec fn has_minus(convention: NumberConvention, text: Str, layout: Layout) -> Bool {

@@ -10,7 +10,7 @@ import ./date_conventions { could_fall_in, is_inside, is_placed, means }
 import ./elimination { bad_count }
 import ./number_candidates { candidates_for }
 import ./number_conventions {
-  is_signed_by_cr_or_dr, is_zero, opposite, opposites_agree_only_on_zero,
+  is_fraction, is_signed_by_cr_or_dr, is_zero, opposite, opposites_agree_only_on_zero,
   opposites_read_the_same_texts, written_unit,
 }
 
@@ -267,6 +267,25 @@ pub proof fn no_unit_is_invented(
       any index, outcome in found.outcomes {
         outcome is :converted(_)
           and written_unit(found.survivors[0], unicode.trim(batch[index])) == unit
+      }
+    }
+  }
+}
+
+// Dollars never hide among the cents. If a survivor's unit is a fraction, such as ¢ or %, then it's
+// written in every converted entry.
+pub proof fn no_fraction_is_assumed(
+  batch: List<Text>,
+  allowed_bad: Size,
+  candidates: [NumberConvention]?,
+  survivor: NumberConvention,
+) {
+  require survivor.unit is some(unit) and is_fraction(unit.symbol)
+
+  claim if numbers(batch, allowed_bad, candidates) returns found {
+    every index, outcome in found.outcomes {
+      if found.survivors.has(survivor) and outcome is :converted(_) {
+        written_unit(survivor, unicode.trim(batch[index])) == survivor.unit?.symbol
       }
     }
   }

@@ -200,10 +200,12 @@ fn unit_model(
   signs: [(Text, Text, Text)],
   unit: (Text, Text),
 ) -> List<Text> {
+  is_optional =
+    ["%", "％", "\u{66a}", "‰", "‱", "¢"].all(part => not (unit.0 + unit.1).contains(part))
   var values = List<Text>()
   for (sign, before, after) in signs {
     var ways: List<List<(Text, Text)>> = [[unit, (before, after)], [(before, after), unit]]
-    if unit.0 + unit.1 != "%" { ways.push([(before, after)]) }
+    if is_optional { ways.push([(before, after)]) }
     for layers in ways {
       digits = peeled(text, layers) else continue
       if unsigned_model(sign, digits, form) is some(value) { values.push_unique(value) }
@@ -215,7 +217,7 @@ fn unit_model(
 
 test "any few digits, signs and units are read as the model reads them, and in one way at most" {
   bare = each("-#,###.##", "#.###,##-", "(# ###.##)", "####.## DR", "#'###.## CR")
-  symbol: Text = each("$", "%", "kr", "Rs.", "R", "IDR")
+  symbol: Text = each("$", "%", "¢/l", "kr", "Rs.", "R", "IDR")
   unit: (Text, Text) = if each(true, false) { (symbol, "") } else { ("", symbol) }
   form = form_of(pattern(bare))
   signs = signs_of(form)

@@ -33,3 +33,14 @@ test "a decimal mark that touches a unit is read only if the unit ends in $, £ 
     expect number(convention, "{symbol}-{mark}500") == "-0.5"
   }
 }
+
+test "a unit may be left out unless it has one of the six signs for a fraction" {
+  (plain, form, side) = (pattern("-####.##"), each("_", "US_/l"), each(Side.before, Side.after))
+  var needed = ""
+  for c in characters() {
+    convention = with_unit(plain, form.replace("_", "{c}"), side) else continue
+    if number(convention, "1.25") is none { needed.push_char(c) }
+  }
+
+  expect needed == "%¢\u{66a}‰‱％"
+}
