@@ -18,6 +18,7 @@
 12. No converted date has a year outside the range that I gave.
 13. With no range, every batch gets the findings and the report that it got before there were ranges, about as fast.
 14. No number is read from an entry whose decimal mark directly follows a unit, unless that unit ends in `$`, `£` or `€`.
+15. Under a unit that has any of `%`, `％`, `٪`, `‰`, `‱` and `¢` in it, every converted entry carries that unit.
 
 ## Other rules
 - An example is an entry of the batch, shown with each way that the survivors read it. No made-up values are offered.

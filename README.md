@@ -66,7 +66,8 @@ A `DateValue` has just the parts that were written, and the century if a range g
 
 **Units.** A number convention may have one unit, before or after its digits, as in `-$#,###.##`, `(#.###,##€)` and `-####.##%`.
 - The sign may be inside or outside the unit, with or without space: `-$5`, `$-5`, `$(5)`, `5- €`. Units match exactly, in letter case too.
-- An entry may leave out any unit but `%`. A unit never scales a value, so `4.5%` is 4.5.
+- A unit never scales a value, so `4.5%` is 4.5.
+- An entry may leave its unit out, unless that's a fraction: a unit that has any of `%`, `％`, `٪`, `‰`, `‱` and `¢` in it. **The `k` of `5k` can't be told from a currency,** so under the unit `k`, the batch `5k`, `300` settles as 5 and 300, with no warning.
 - A decimal mark may directly follow a unit only if that ends in `$`, `£` or `€`. So `$.50` is a half, while `kr.500` and `₹.500` are bad entries, unless you pass the unit `kr.` or `₹.`. With a space or a sign between, as in `₹ .50` and `₹-.50`, the mark is read.
 - A unit is only what was written. **`$` doesn't tell which dollar,** nor `kr` which crown.
 - An entry that would be read but for another known unit "has a different unit".
@@ -89,7 +90,7 @@ The rules below are proved for every call that returns. That a call never panics
 - An entry is blank exactly when it has nothing but whitespace. Any other is trimmed, and read by the convention's `parse`, which never panics.
 - Text is read as a date exactly when it has the convention's fields, in order, with their widths and its separator, and the calendar has such a date. The value has those parts and no others. date_grammar.stet has the full rule.
 - `to_date` gives a date exactly when the value has a day and a full year. `to_date_from` adds only the century that the caller chose.
-- Text is read as a number exactly when it has a digit, and its sign, unit, grouping and decimal mark fit the convention. Any unit but `%` may be left out. A decimal mark needs a digit after it, and can directly follow a unit only if that ends in `$`, `£` or `€`. number_grammar.stet has the full rule.
+- Text is read as a number exactly when it has a digit, and its sign, unit, grouping and decimal mark fit the convention. Any unit but a fraction may be left out. A decimal mark needs a digit after it, and can directly follow a unit only if that ends in `$`, `£` or `€`. number_grammar.stet has the full rule.
 - A number keeps its sign and all of its digits, in order and on the same side of the decimal mark.
 
 **The batch**
@@ -99,6 +100,7 @@ The rules below are proved for every call that returns. That a call never panics
 - No value is wrong and no good entry is called bad, **if** the batch's real convention is a candidate and its bad entries are within the allowance. Otherwise a batch can settle under a wrong convention.
 - If you pass no candidates, `numbers` tries every convention that has no unit, CR or DR, and those are just what `NumberConvention.usual()` lists. Which others it tries, and which `dates` tries, is only tested.
 - Units aren't mixed: each converted entry has no unit or the one that `unit()` gives, and `unit()` gives one only if a converted entry has it. If survivors differ on an entry's unit, the first one's counts.
+- If a survivor's unit is a fraction, such as `%` or `¢`, every converted entry has that unit.
 - If you pass no candidates, an amount signed by CR or DR is converted only if it's zero.
 - The examples are disputed entries, and survivors that agree on all of them agree on the whole batch.
 - `verdict()`, `disputed()`, `bad()`, `readings`, `bad_entries` and `closest()` give what the table above says, with nothing left out. Only a candidate that you pass twice is listed twice.
@@ -116,7 +118,7 @@ The rules below are proved for every call that returns. That a call never panics
 **Only tested**
 - The points just above. Both readers are compared with plain models that start from the pattern, on text that they should refuse as well as read.
   - For dates, that covers all 90 conventions, with the reasons for bad entries, and each order of their fields under 105 ranges.
-  - For numbers, it covers all 45 conventions with no unit, and 60 with units, some of which look like CR or DR. It also finds that no text has two values under one convention. The reason for a bad number is checked by examples.
+  - For numbers, it covers all 45 conventions with no unit, and 70 with units, some of which look like CR or DR. It also finds that no text has two values under one convention. The reason for a bad number is checked by examples.
 - That the defaults are the 48 and the 27 described above. A test names each one, and another checks that no default reads four bare digits as a date.
 - Which candidates a batch's units, CR and DR add, and in what order. What `with_unit` gives, and which units it refuses.
 - That a batch with no unit, CR or DR gets the findings and the report of the usual 27.

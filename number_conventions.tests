@@ -111,7 +111,7 @@ test "the sign may be inside or outside the unit, with or without space" {
   expect number("-$#,###.##", each("$1,25", "-$1,25", "1,25")) fails :misplaced_grouping
 }
 
-test "any unit but % may be left out, and none scales a value" {
+test "a currency may be left out but % may not, and no unit scales a value" {
   expect number("-$####.##", "-5") == "-5"
   expect number("-####.##%", "4.5%") == "4.5"
   expect number(each("-####.##%", "-%####.##"), "0.05") fails :wrong_shape

@@ -32,8 +32,11 @@ fn is_reserved(c: Char) -> Bool {
     or c is '0'..='9' | '#' | '+' | '-' | '\u{2212}' | '(' | ')' | ',' | '\'' | '\u{2019}'
 }
 
-// Ledgers leave a currency out below their first line, but 0.05 beside 5% could mean two things.
-pub fn Unit.is_required(self) -> Bool { @symbol == "%" }
+// Ledgers leave a currency out below their first line, but 0.05 beside 5% or 50¢ could mean two
+// things. U+066A is the Arabic percent sign.
+pub fn Unit.is_required(self) -> Bool {
+  @symbol.chars.any(c => c is '%' | '％' | '\u{66a}' | '‰' | '‱' | '¢')
+}
 
 // Returns the text without the unit and the space beside it, or none if the unit isn't at its end.
 pub fn strip_unit(text: Str, unit: Unit) -> Str? {
