@@ -89,6 +89,17 @@ test "an amount can have both a unit and CR or DR" {
   expect survivors(found) == ["₹#,##,###.## DR", "₹#,##,###.## CR"]
 }
 
+test "a debit's mark or a dash can't be passed as a unit, which would lose the sign" {
+  unit = each("Dr.", "CR.", "d.r.", "\u{2013}", "$\u{2014}", "\u{ff0d}")
+  expect NumberConvention.with_unit(unit) fails conventions.InvalidUnit { .. }
+  expect NumberConvention.read("-####.##{unit}") is none
+}
+
+test "a unit that only resembles a debit's mark is accepted, and Dr. isn't read as a sign" {
+  expect NumberConvention.with_unit(each("D", "DB", "IDR", "CRC", "Rs.")).size == 90
+  expect numbers([each("500.00 Dr.", "\u{2013}5"), "20.00"]).verdict() == :unexplained
+}
+
 test "percentages aren't scaled" {
   found = numbers(["4,5 %", "-0,25%", "100%"])
   expect shown(found.values()) == ["4.5", "-0.25", "100"] and found.survivors.size == 4
