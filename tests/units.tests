@@ -44,3 +44,28 @@ test "a unit may be left out unless it has one of the six signs for a fraction" 
 
   expect needed == "%¢\u{66a}‰‱％"
 }
+
+fn is_refused(symbol: Str) -> Bool {
+  _ = Unit.new(symbol, :after) catch _ { return true }
+  false
+}
+
+test "a unit can have any character but a digit, a space, a mark, a sign or a dash" {
+  form = each("_", "$_", "a_b")
+  dashes = "-\u{2010}\u{2011}\u{2012}\u{2013}\u{2014}\u{2015}\u{2212}\u{ff0d}"
+  for c in characters() {
+    symbol = form.replace("_", "{c}")
+    is_taken = c.is_space() or symbol == "." or "0123456789#+(),'’{dashes}".contains("{c}")
+    expect (symbol, is_refused(symbol)) == (symbol, is_taken)
+  }
+}
+
+test "CR and DR are no units, wherever they have points, while longer and shorter words are" {
+  points = ["", ".", ".."]
+  (word, between, end) =
+    (each("cr", "dr", "c", "r", "rd", "db", "idr", "crc"), each(points), each(points))
+  for spelling in [word + "", word.upper_ascii(), word[..1].upper_ascii() + word[1..]] {
+    symbol = spelling.char_list().map(letter => "{letter}").join(between) + end
+    expect (symbol, is_refused(symbol)) == (symbol, word is "cr" | "dr")
+  }
+}
