@@ -69,10 +69,11 @@ A `DateValue` has just the parts that were written, and the century if a range g
 - A unit never scales a value, so `4.5%` is 4.5.
 - An entry may leave its unit out, unless that's a fraction: a unit that has any of `%`, `％`, `٪`, `‰`, `‱` and `¢` in it. **The `k` of `5k` can't be told from a currency,** so under the unit `k`, the batch `5k`, `300` settles as 5 and 300, with no warning.
 - A decimal mark may directly follow a unit only if that ends in `$`, `£` or `€`. So `$.50` is a half, while `kr.500` and `₹.500` are bad entries, unless you pass the unit `kr.` or `₹.`. With a space or a sign between, as in `₹ .50` and `₹-.50`, the mark is read.
+- **A unit never makes a value negative.** Marks for a debit such as `D` and `DB` can't be told from units, so under the unit `DB`, `500.00 DB` is a positive 500.
 - A unit is only what was written. **`$` doesn't tell which dollar,** nor `kr` which crown.
 - An entry that would be read but for another known unit "has a different unit".
 
-The known units are `$ € £ ¥ ₹ R$ kr zł USD EUR GBP CHF JPY INR CAD AUD %`. For any unit, `NumberConvention.with_unit("Kč")` gives its 90 conventions to pass: the 45 with it before, and then after. It fails with `InvalidUnit` if the unit is empty, is CR or DR in any letter case, begins with a point, or has a digit 0 to 9, whitespace or any of `#+-−(),'’`.
+The known units are `$ € £ ¥ ₹ R$ kr zł USD EUR GBP CHF JPY INR CAD AUD %`. For any unit, `NumberConvention.with_unit("Kč")` gives its 90 conventions to pass: the 45 with it before, and then after. It fails with `InvalidUnit` if the unit is empty, is CR or DR in any letter case once its points are left out, begins with a point, or has a digit 0 to 9, whitespace, a dash (U+2010 to U+2015, or U+FF0D) or any of `#+-−(),'’`. A pattern can't have such a unit either.
 
 **CR and DR** trail an amount, in any letter case, as its one sign. Under `#,###.## DR`, DR is negative and CR positive, and under `#,###.## CR` it's the reverse. An unsigned entry is positive. Nothing in a batch can tell the two apart, so such amounts, except zero, are disputed until you pass the one that you mean.
 

@@ -16,9 +16,9 @@ InvalidUnit is Shown {
 
 pub fn Unit.new(symbol: Str, side: Side) -> Unit fails InvalidUnit {
   if symbol.is_empty()
-      or is_cr_or_dr(symbol)
+      or is_cr_or_dr(symbol.replace(".", ""))
       or symbol.starts_with(".")
-      or symbol.chars.any(is_reserved) {
+      or symbol.chars.any(c => is_reserved(c) or is_dash(c)) {
     fail InvalidUnit { symbol }
   }
 
@@ -31,6 +31,9 @@ fn is_reserved(c: Char) -> Bool {
   c.is_space()
     or c is '0'..='9' | '#' | '+' | '-' | '\u{2212}' | '(' | ')' | ',' | '\'' | '\u{2019}'
 }
+
+// These aren't read as a minus, but a unit that had one would hide an amount's sign.
+fn is_dash(c: Char) -> Bool { c is '\u{2010}'..='\u{2015}' | '\u{ff0d}' }
 
 // Ledgers leave a currency out below their first line, but 0.05 beside 5% or 50¢ could mean two
 // things. U+066A is the Arabic percent sign.
