@@ -1,7 +1,7 @@
 # Notes
 
 ## Open questions about the spec
-- **Which century does a two-digit year take when the range has several years that end in its digits?** Taken as none, since rule 6 says that no century is guessed. With 1920 to 2030, `25/12/24` is inside the range and stays 25 December '24, while `25/12/50` is in 1950. The alternatives are to take the latest year, or to call the entry disputed.
+None.
 
 ## Rules that must always hold
 1. A convention survives exactly when the entries that it can't read are within the number that I allowed. Every other candidate is rejected, and none goes missing.
@@ -29,6 +29,7 @@
 - The width of the year is part of a convention, so a batch can't mix 25/04/24 with 25/04/2024.
 - A day or a month may have one digit or two, unless the date has no separator.
 - 29 February is read if some year that fits is a leap year, so 29/02 and 29/02/00 are dates and 29/02/23 isn't.
+- Where several years of the range end in an entry's two digits, its year stays as written. With 1920 to 2030, `25/12/24` is inside the range and stays 25 December '24, while `25/12/50` is in 1950.
 - With a range, 29/02/00 can only fall in a leap year of it. So with 1900 to 2000 it's in 2000, and with 1900 to 1999 it "would have a day that its month doesn't have", since its year is inside.
 - The range belongs to the findings, and not to their conventions. `bad_entries` applies it to any convention, and a convention that's passed to a new call brings no range with it.
 - The report doesn't pad the years of a range, as in `Years: 0 to 99`.
