@@ -21,11 +21,10 @@ pub fn check_as_quick(
   batch: [Text],
   plain: [Text],
   allowed_bad: Size,
-  candidates: [NumberConvention]? = none,
 ) -> Findings<NumberConvention> {
   for _ in 0..3 {
-    (_, usual) = timed(plain, allowed_bad, candidates)
-    (found, taken) = timed(batch, allowed_bad, candidates)
+    (_, usual) = timed(plain, allowed_bad)
+    (found, taken) = timed(batch, allowed_bad)
     Console.print("{name}: {taken}, against {usual}")
     if taken <= usual * 3 { return found }
   }
@@ -33,13 +32,9 @@ pub fn check_as_quick(
   panic("{name} takes over three times as long as it should")
 }
 
-fn timed(
-  batch: [Text],
-  allowed_bad: Size,
-  candidates: [NumberConvention]?,
-) -> (Findings<NumberConvention>, Duration) {
+fn timed(batch: [Text], allowed_bad: Size) -> (Findings<NumberConvention>, Duration) {
   started = Clock.monotonic()
-  found = conventions.numbers(copy batch, allowed_bad, candidates)
+  found = conventions.numbers(copy batch, allowed_bad)
   if found.examples().size > found.survivors.size or found.report().is_empty() {
     panic("there should be a report, with few examples")
   }

@@ -1,0 +1,40 @@
+// However many units a batch has, and wherever they are, it should take about as long as one with
+// placeholders for them.
+import ./large_batch { check_as_quick }
+
+const entries = 40_000
+
+const units = [
+  "$", "€", "£", "¥", "₹", "R$", "kr", "zł", "USD", "EUR", "GBP", "CHF", "JPY", "INR", "CAD", "AUD",
+  "%",
+]
+
+// In each form, _ stands for a number that changes from entry to entry.
+fn amounts(form: Str) -> List<Text> {
+  List.filled_by(entries, n => form.replace("_", "{n % 999 + 1}"))
+}
+
+fn inserted(batch: [Text], at: Size, others: [Text]) -> List<Text> {
+  copy batch[..at] + others + batch[at..]
+}
+
+fn check_strays(form: Str, at: Size, allowed_bad: Size) {
+  strays: List<Text> = units.flat_map(unit => ["{unit} 500", "500 {unit}"])
+  placeholders = List<Text>.filled(min(strays.size, allowed_bad), "n/a")
+  name = "{form} with strays at {at}, and {allowed_bad} allowed"
+  (batch, plain) = (inserted(amounts(form), at, strays), inserted(amounts(form), at, placeholders))
+  if check_as_quick(name, batch, plain, allowed_bad).verdict() != :ambiguous {
+    panic("{name} should be ambiguous")
+  }
+}
+
+fn main() {
+  for form in ["_", "_,250", "_.25 DR"] {
+    for at in [0, entries / 2, entries] {
+      check_strays(form, at, allowed_bad: 100)
+
+      // The 34 strays now rule out each convention that has no unit.
+      check_strays(form, at, allowed_bad: 33)
+    }
+  }
+}
