@@ -19,6 +19,7 @@ None.
 13. With no range, every batch gets the findings and the report that it got before there were ranges, about as fast.
 14. No number is read from an entry whose decimal mark directly follows a unit, unless that unit ends in `$`, `£` or `€`.
 15. Under a unit that has any of `%`, `％`, `٪`, `‰`, `‱` and `¢` in it, every converted entry carries that unit.
+16. With a few stray currencies, examining a large batch, its examples and its report take at most about three times as long as with `n/a` in their place.
 
 ## Other rules
 - An example is an entry of the batch, shown with each way that the survivors read it. No made-up values are offered.

@@ -15,6 +15,12 @@ pub trait Convention: Owned + Copy + Equal + Shown {
 
   // The unit that's written in text which `parse` reads, if there is one.
   unit_in(self, _text: Str) -> Text? uses nothing { none }
+
+  // The convention's own unit, if it has one.
+  unit_symbol(self) -> Str? uses nothing { none }
+
+  // The same convention with no unit, or none if an entry can't leave its unit out.
+  without_unit(self) -> Self? uses nothing { self }
 }
 
 // Why a convention can't read an entry.

@@ -1,5 +1,6 @@
 // Shows how the survivors disagree, and picks the entries that would settle it.
 import ./convention { Convention, value_of }
+import ./families { StandIns }
 import ./year_range { YearRange }
 
 // One way to read an entry, and the conventions that read it so. They can't read it if the value
@@ -91,8 +92,27 @@ pub fn pick_examples<C: Convention>(
   claim would_settle(result, disputed, batch, survivors, years)
 
   // A later pick can make an earlier one needless, which a second pass from the other end drops.
-  first_picks = telling_entries(disputed, batch, survivors, years)
+  first_picks =
+    telling_entries(shortlist(disputed, batch, survivors, years), batch, survivors, years)
   telling_entries(first_picks.reversed(), batch, survivors, years).reversed()
+}
+
+// Leaves out each entry with no unit that tells no more than those before it. The survivors'
+// stand-ins are enough to find those.
+fn shortlist<C: Convention>(
+  disputed: [Size],
+  batch: [Text],
+  survivors: [C],
+  years: YearRange?,
+) -> List<Size> {
+  require every index in disputed { index < batch.size }
+  claim every index in result { disputed.has(index) }
+  claim would_settle(result, disputed, batch, survivors, years)
+
+  stand_ins = StandIns.new(survivors)
+  bare = disputed.filter(index => stand_ins.cover(batch[index]))
+  telling = telling_entries(bare, batch, stand_ins.conventions, years)
+  disputed.filter(index => telling.has(index) or not stand_ins.cover(batch[index]))
 }
 
 // Keeps each entry that tells apart two survivors which no entry before it did.

@@ -1,5 +1,6 @@
 // Tries each candidate on a batch, and keeps those that explain it.
 import ./convention { Convention, Flaw, flaw_in }
+import ./families { families_of, family_of, has_unit_of }
 import ./year_range { YearRange }
 
 // An entry that a convention can't read. The index is its place in the batch, from 0.
@@ -46,6 +47,22 @@ pub fn find_bad_entries<C: Convention>(
   claim result.size == min(bad_count(convention, batch, years), allowed_bad + 1)
   claim are_first_bad(result, convention, batch, years)
 
+  var cleared = List<Bool>()
+  find_uncleared(convention, batch, allowed_bad, years, edit cleared)
+}
+
+// The same, but skips the entries that are `cleared` for the convention's whole family. If there's
+// a place for it, an entry that's good and has no unit is cleared.
+fn find_uncleared<C: Convention>(
+  convention: C,
+  batch: [Text],
+  allowed_bad: Size,
+  years: YearRange?,
+  edit cleared: [Bool],
+) -> List<BadEntry> {
+  claim result.size == min(bad_count(convention, batch, years), allowed_bad + 1)
+  claim are_first_bad(result, convention, batch, years)
+
   var found = List<BadEntry>()
   for index, entry in batch {
     invariant found.size == bad_count(convention, batch[..index], years)
@@ -53,9 +70,13 @@ pub fn find_bad_entries<C: Convention>(
     invariant are_first_bad(found, convention, batch, years)
       and every bad in found { bad.index < index }
 
-    flaw = flaw_in(convention, entry, years) else continue
-    found.push(BadEntry { index, flaw })
-    if found.size > allowed_bad { return found }
+    if index < cleared.size and cleared[index] { continue }
+    if flaw_in(convention, entry, years) is some(flaw) {
+      found.push(BadEntry { index, flaw })
+      if found.size > allowed_bad { return found }
+    } else if index < cleared.size and not has_unit_of(convention, entry) {
+      cleared[index] = true
+    }
   }
 
   found
@@ -77,8 +98,15 @@ pub fn eliminate<C: Convention>(
   }
 
   var survivors = List<C>(), rejected = List<Rejection<C>>()
+  families = families_of(candidates)
+  var cleared = List.filled_by(families.size, _ => List.filled(batch.size, false))
   for convention in candidates {
-    bad_entries = find_bad_entries(convention, batch, allowed_bad, years)
+    bad_entries = if family_of(convention, families) is some(family) {
+      find_uncleared(convention, batch, allowed_bad, years, edit cleared[family])
+    } else {
+      find_bad_entries(convention, batch, allowed_bad, years)
+    }
+
     if bad_entries.size <= allowed_bad {
       survivors.push(convention)
     } else {

@@ -9,6 +9,7 @@ import ./disputes { Reading, agree_on, are_readings_of, pick_examples, readings_
 import ./elimination {
   BadEntry, Rejection, are_bad, are_first_bad, bad_count, eliminate, find_bad_entries,
 }
+import ./families { StandIns }
 import ./year_range { YearRange }
 
 pub type Findings<C: Convention> {
@@ -70,7 +71,13 @@ pub fn examine<C: Convention>(
   claim follows_from(result, old batch, allowed_bad, candidates, years)
 
   (survivors, rejected) = eliminate(batch, candidates, allowed_bad, years)
-  outcomes = batch.map(entry => outcome_of(entry, survivors, years))
+  stand_ins = StandIns.new(survivors)
+  outcomes = batch.map(entry => if stand_ins.cover(entry) {
+    outcome_of(entry, stand_ins.conventions, years)
+  } else {
+    outcome_of(entry, survivors, years)
+  })
+
   Findings { batch, allowed_bad, years, survivors, rejected, outcomes }
 }
 

@@ -168,6 +168,15 @@ pub NumberConvention is Convention {
     (layout, _) = find_layout(self, text) catch _ { return none }
     if layout is :no_unit { none } else { unit.symbol }
   }
+
+  fn unit_symbol(self) -> Str? {
+    if @unit is some(unit) { unit.symbol[..] } else { none }
+  }
+
+  fn without_unit(self) -> NumberConvention? {
+    if @unit is some(unit) and unit.is_required() { return none }
+    NumberConvention { ..self, unit: none }
+  }
 }
 
 // Says that the convention would read the text if it had another known unit in place of its own.
