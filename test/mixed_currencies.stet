@@ -1,0 +1,19 @@
+// Times the report on a million amounts that take the known currencies in turn.
+import ./large_batch { check_as_quick, entries }
+
+const currencies = [
+  "$", "€", "£", "¥", "₹", "R$", "kr", "zł", "USD", "EUR", "GBP", "CHF", "JPY", "INR", "CAD", "AUD",
+]
+
+fn amounts(units: [Str]) -> List<Text> {
+  List.filled_by(entries, n => "{units[n % units.size]}{(n + 1000).with_commas()}.25")
+}
+
+fn main() {
+  found = check_as_quick("mixed currencies", amounts(currencies), amounts(["$"]) + ["n/a"], 0)
+  report = found.report()
+  if found.rejected.size != 459
+      or not report.contains("Closest is -$#,###.##, with 937,500 bad entries:") {
+    panic("the dollars should be closest, and every candidate rejected:\n{report}")
+  }
+}
