@@ -1,5 +1,5 @@
 // However many units a batch has, and wherever they are, it should take about as long as one with
-// placeholders for them.
+// just a single unit or none.
 import ./large_batch { check_as_quick }
 
 const entries = 40_000
@@ -28,8 +28,22 @@ fn check_strays(form: Str, at: Size, allowed_bad: Size) {
   }
 }
 
+// Nothing survives, so the report has to count every candidate's bad entries.
+fn check_mixed(form: Str, unit_forms: [Text]) {
+  bare = amounts(form)
+  batch = List.filled_by(entries, n => unit_forms[n % unit_forms.size].replace("_", bare[n]))
+  name = "{form} in {unit_forms.size} units"
+  if check_as_quick(name, batch, amounts("${form}") + ["n/a"], 0).verdict() != :unexplained {
+    panic("{name} should be unexplained")
+  }
+}
+
 fn main() {
+  both_sides: List<Text> = units.flat_map(unit => ["{unit}_", "_ {unit}"])
+  or_none = both_sides + ["_"]
   for form in ["_", "_,250", "_.25 DR"] {
+    check_mixed(form, both_sides)
+    check_mixed(form, or_none)
     for at in [0, entries / 2, entries] {
       check_strays(form, at, allowed_bad: 100)
 
