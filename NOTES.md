@@ -20,6 +20,7 @@ None.
 14. No number is read from an entry whose decimal mark directly follows a unit, unless that unit ends in `$`, `£` or `€`.
 15. Under a unit that has any of `%`, `％`, `٪`, `‰`, `‱` and `¢` in it, every converted entry carries that unit.
 16. With a few stray currencies, examining a large batch, its examples and its report take at most about three times as long as with `n/a` in their place.
+17. A large column of mixed currencies, with its report, takes at most about three times as long as one of dollars with an `n/a`.
 
 ## Other rules
 - An example is an entry of the batch, shown with each way that the survivors read it. No made-up values are offered.

@@ -116,3 +116,55 @@ pub fn eliminate<C: Convention>(
 
   (survivors, rejected)
 }
+
+// Returns how many bad entries each convention has in the whole batch.
+pub fn bad_counts<C: Convention>(conventions: [C], batch: [Text], years: YearRange?) -> List<Int> {
+  claim result.size == conventions.size
+  claim every at, each in conventions { result[at] == bad_count(each, batch, years) }
+
+  families = families_of(conventions)
+  var known = List.filled_by(families.size, _ => List<Bool?>.filled(batch.size, none))
+  var counts = List<Int>(), has_unit = List<Bool>()
+  for at, each in conventions {
+    // Those with the same unit are usually together.
+    if at == 0 or each.unit_symbol() != conventions[at - 1].unit_symbol() {
+      has_unit = batch.map(entry => has_unit_of(each, entry))
+    }
+
+    counts.push(
+      if family_of(each, families) is some(family) {
+        count_in_family(each, batch, years, has_unit, edit known[family])
+      } else {
+        batch.count(entry => flaw_in(each, entry, years) is not none)
+      }
+    )
+  }
+
+  counts
+}
+
+// Counts a convention's bad entries. Whether one is bad if it doesn't have the unit is the same for
+// the whole family, so that's kept in `known`.
+fn count_in_family<C: Convention>(
+  convention: C,
+  batch: [Text],
+  years: YearRange?,
+  has_unit: [Bool],
+  edit known: [Bool?],
+) -> Int {
+  require has_unit.size == batch.size and known.size == batch.size
+  claim result == bad_count(convention, batch, years)
+
+  var count = 0
+  for index, entry in batch {
+    if not has_unit[index] and known[index] is some(is_bad) {
+      count += Int(is_bad)
+    } else {
+      is_bad = flaw_in(convention, entry, years) is not none
+      if not has_unit[index] { known[index] = is_bad }
+      count += Int(is_bad)
+    }
+  }
+
+  count
+}

@@ -7,7 +7,7 @@ import ./convention { Convention, is_blank, value_of }
 import ./conversion { Outcome, disagree_on, is_outcome_of, outcome_of }
 import ./disputes { Reading, agree_on, are_readings_of, pick_examples, readings_of }
 import ./elimination {
-  BadEntry, Rejection, are_bad, are_first_bad, bad_count, eliminate, find_bad_entries,
+  BadEntry, Rejection, are_bad, are_first_bad, bad_count, bad_counts, eliminate, find_bad_entries,
 }
 import ./families { StandIns }
 import ./year_range { YearRange }
@@ -224,5 +224,6 @@ pub fn Findings.closest(self) -> C? {
     }
   }
 
-  @rejected.min_by(each => @bad_entries(each.convention).size)?.convention
+  counts = bad_counts(@rejected.map(each => each.convention), @batch, @years)
+  @rejected[try counts.find_min_by(count => count)].convention
 }

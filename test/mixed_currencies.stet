@@ -1,5 +1,6 @@
-// Times the report on a million amounts that take the known currencies in turn.
-import ./large_batch { check_as_quick, entries }
+// Times the report on a million amounts in more than one currency, which nothing explains.
+import conventions
+import ./large_batch { check, check_as_quick, entries }
 
 const currencies = [
   "$", "€", "£", "¥", "₹", "R$", "kr", "zł", "USD", "EUR", "GBP", "CHF", "JPY", "INR", "CAD", "AUD",
@@ -16,4 +17,7 @@ fn main() {
       or not report.contains("Closest is -$#,###.##, with 937,500 bad entries:") {
     panic("the dollars should be closest, and every candidate rejected:\n{report}")
   }
+
+  batch = List.filled_by(entries, n => "${n.with_commas()}.25") + ["€5.00"]
+  check("dollars with a late euro", :unexplained, () => conventions.numbers(batch))
 }

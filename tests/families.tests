@@ -69,5 +69,7 @@ test "a batch with several units gets the findings of the plain model" (
     if outcome is :converted(agreed) { expect values.has(agreed) }
   }
 
+  closest = found.rejected.min_by(each => bad_entries(each.convention, batch).size)
+  expect found.closest() == closest?.convention
   expect found.examples() == telling(telling(found.disputed(), found).reversed(), found).reversed()
 }
