@@ -71,7 +71,8 @@ pub data Markings { unit: Unit?, has_cr_or_dr: Bool }
 // outside the digits, to save trying every unit on every entry, so a convention has to confirm it.
 // Returns none if the text has no digit, or has something else there.
 pub fn markings_of(text: Str) -> Markings? {
-  before = unicode.trim_where(text[..try text.find_in(digits)], c => is_reserved(c) or c == '.')
+  lead = text[..try text.find_in(digits)]
+  before = unicode.trim_where(lead, c => is_reserved(c) or c == '.')
   tail =
     unicode.trim_where(unicode.split_suffix_where(text, c => c is not '0'..='9').1, is_reserved)
   unsigned = strip_cr_or_dr(tail)
@@ -82,7 +83,14 @@ pub fn markings_of(text: Str) -> Markings? {
   if not before.is_empty() and not after.is_empty() { return none }
   (symbol, side) = if after.is_empty() { (before, Side.before) } else { (after, Side.after) }
   if not known_symbols.has(symbol) { return none }
-  Markings { unit: Unit { symbol, side }, has_cr_or_dr }
+  unit = Unit { symbol, side }
+
+  // No convention reads ₹.500, and a whole column of those would be slow to confirm.
+  if side is :before {
+    _ = try strip_unit(unicode.split_prefix_where(lead, is_reserved).1, unit)
+  }
+
+  Markings { unit, has_cr_or_dr }
 }
 
 // Takes CR or DR off either end of the text.

@@ -15,6 +15,11 @@ fn main() {
       List.filled_by(entries, n => "₹{n.with_commas()}.25 {["CR", "DR"][n % 2]}")
     ),
   )
+  check(
+    "rupees with a point",
+    :unexplained,
+    () => conventions.numbers(List.filled_by(entries, n => "₹.{n}")),
+  )
   check("one long amount", :ambiguous, () => conventions.numbers([
     "1{",000".repeat(entries)}{" ".repeat(entries)}USD DR",
   ]))
