@@ -20,7 +20,23 @@ pub trait Convention: Owned + Copy + Equal + Shown {
   unit_symbol(self) -> Str? uses nothing { none }
 
   // The same convention with no unit, or none if an entry can't leave its unit out.
-  without_unit(self) -> Self? uses nothing { self }
+  without_unit(self) -> Self? uses nothing {
+    // The unit makes no difference to an entry that doesn't have it, and makes no entry bad.
+    claim every entry: Str {
+      every years: YearRange? {
+        bare_value = if result is some(bare) { value_of(bare, entry, years) } else { none }
+        (has_unit_of(self, entry) or value_of(self, entry, years) == bare_value)
+          and (bare_value is none or value_of(self, entry, years) is not none)
+      }
+    }
+
+    self
+  }
+}
+
+// Says that the convention's unit is somewhere in an entry, whether or not that's a number.
+pub fn has_unit_of<C: Convention>(convention: C, entry: Str) -> Bool {
+  convention.unit_symbol() is some(symbol) and entry.contains(symbol)
 }
 
 // Why a convention can't read an entry.

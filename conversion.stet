@@ -1,5 +1,6 @@
 // Converts the entries on which the survivors agree.
 import ./convention { Convention, is_blank, value_of }
+import ./families { StandIns, stand_in }
 import ./year_range { YearRange }
 
 pub type Outcome<Value> =
@@ -31,11 +32,38 @@ pub spec fn is_outcome_of<C: Convention>(
   }
 }
 
-pub fn outcome_of<C: Convention>(
-  entry: Str,
+pub fn outcomes_of<C: Convention>(
+  batch: [Text],
   survivors: [C],
   years: YearRange?,
-) -> Outcome<C.Value> {
+) -> List<Outcome<C.Value>> {
+  claim result.size == batch.size
+  claim every index, entry in batch { is_outcome_of(result[index], entry, survivors, years) }
+
+  stand_ins = StandIns.new(survivors)
+  batch.map(entry => {
+    if not stand_ins.cover(entry) { return outcome_of(entry, survivors, years) }
+    outcome = outcome_of(entry, stand_ins.conventions, years)
+    prove every each in survivors {
+      value_of(each, entry, years) == value_of(stand_in(each), entry, years)
+    }
+
+    prove every bare in stand_ins.conventions {
+      any each in survivors { value_of(each, entry, years) == value_of(bare, entry, years) }
+    }
+
+    prove every each in survivors {
+      any bare in stand_ins.conventions {
+        value_of(each, entry, years) == value_of(bare, entry, years)
+      }
+    }
+
+    prove is_outcome_of(outcome, entry, survivors, years)
+    outcome
+  })
+}
+
+fn outcome_of<C: Convention>(entry: Str, survivors: [C], years: YearRange?) -> Outcome<C.Value> {
   claim is_outcome_of(result, entry, survivors, years)
 
   if is_blank(entry) { return :blank }

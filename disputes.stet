@@ -1,6 +1,6 @@
 // Shows how the survivors disagree, and picks the entries that would settle it.
 import ./convention { Convention, value_of }
-import ./families { StandIns }
+import ./families { StandIns, stand_in }
 import ./year_range { YearRange }
 
 // One way to read an entry, and the conventions that read it so. They can't read it if the value
@@ -112,7 +112,22 @@ fn shortlist<C: Convention>(
   stand_ins = StandIns.new(survivors)
   bare = disputed.filter(index => stand_ins.cover(batch[index]))
   telling = telling_entries(bare, batch, stand_ins.conventions, years)
-  disputed.filter(index => telling.has(index) or not stand_ins.cover(batch[index]))
+  kept = disputed.filter(index => telling.has(index) or not stand_ins.cover(batch[index]))
+  prove every index in telling { kept.has(index) and stand_ins.cover(batch[index]) }
+  prove every index in disputed { kept.has(index) or bare.has(index) }
+  prove every a in survivors {
+    every b in survivors {
+      if agree_on(a, b, batch, kept, years) { agree_on(a, b, batch, disputed, years) }
+    }
+  } by {
+    prove agree_on(a, b, batch, telling, years)
+    prove agree_on(stand_in(a), stand_in(b), batch, telling, years)
+    prove stand_ins.conventions.has(stand_in(a)) and stand_ins.conventions.has(stand_in(b))
+    prove agree_on(stand_in(a), stand_in(b), batch, bare, years)
+    prove agree_on(a, b, batch, bare, years)
+  }
+
+  kept
 }
 
 // Keeps each entry that tells apart two survivors which no entry before it did.

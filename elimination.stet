@@ -1,6 +1,6 @@
 // Tries each candidate on a batch, and keeps those that explain it.
-import ./convention { Convention, Flaw, flaw_in }
-import ./families { families_of, family_of, has_unit_of }
+import ./convention { Convention, Flaw, flaw_in, has_unit_of, is_blank }
+import ./families { families_of, family_of, family_value }
 import ./year_range { YearRange }
 
 // An entry that a convention can't read. The index is its place in the batch, from 0.
@@ -36,6 +36,33 @@ pub spec fn are_first_bad<C: Convention>(
     and every at, bad in entries { bad_count(convention, batch[..bad.index], years) == at }
 }
 
+// Says that an entry is a bad one for a whole family, unless it has a unit.
+spec fn is_bad_for<C: Convention>(family: C?, entry: Str, years: YearRange?) -> Bool {
+  not is_blank(entry) and family_value(family, entry, years) is none
+}
+
+spec fn is_rightly_cleared<C: Convention>(
+  cleared: [Bool],
+  family: C?,
+  batch: [Text],
+  years: YearRange?,
+) -> Bool {
+  every index, entry in batch {
+    if index < cleared.size and cleared[index] { not is_bad_for(family, entry, years) }
+  }
+}
+
+spec fn is_rightly_known<C: Convention>(
+  known: [Bool?],
+  family: C?,
+  batch: [Text],
+  years: YearRange?,
+) -> Bool {
+  known.size == batch.size and every index, entry in batch {
+    known[index] is none or known[index] == is_bad_for(family, entry, years)
+  }
+}
+
 // Returns the entries that a convention can't read, and stops at the first that's over the
 // allowance. So a candidate that's far off costs almost nothing.
 pub fn find_bad_entries<C: Convention>(
@@ -60,6 +87,8 @@ fn find_uncleared<C: Convention>(
   years: YearRange?,
   edit cleared: [Bool],
 ) -> List<BadEntry> {
+  proved require is_rightly_cleared(cleared, convention.without_unit(), batch, years)
+  claim is_rightly_cleared(cleared, convention.without_unit(), batch, years)
   claim result.size == min(bad_count(convention, batch, years), allowed_bad + 1)
   claim are_first_bad(result, convention, batch, years)
 
@@ -69,12 +98,14 @@ fn find_uncleared<C: Convention>(
       and found.size <= allowed_bad
     invariant are_first_bad(found, convention, batch, years)
       and every bad in found { bad.index < index }
+    invariant is_rightly_cleared(cleared, convention.without_unit(), batch, years)
 
     if index < cleared.size and cleared[index] { continue }
     if flaw_in(convention, entry, years) is some(flaw) {
       found.push(BadEntry { index, flaw })
       if found.size > allowed_bad { return found }
     } else if index < cleared.size and not has_unit_of(convention, entry) {
+      prove not is_bad_for(convention.without_unit(), entry, years)
       cleared[index] = true
     }
   }
@@ -101,6 +132,10 @@ pub fn eliminate<C: Convention>(
   families = families_of(candidates)
   var cleared = List.filled_by(families.size, _ => List.filled(batch.size, false))
   for convention in candidates {
+    invariant cleared.size == families.size and every family in 0..families.size {
+      is_rightly_cleared(cleared[family], families[family], batch, years)
+    }
+
     bad_entries = if family_of(convention, families) is some(family) {
       find_uncleared(convention, batch, allowed_bad, years, edit cleared[family])
     } else {
@@ -126,6 +161,14 @@ pub fn bad_counts<C: Convention>(conventions: [C], batch: [Text], years: YearRan
   var known = List.filled_by(families.size, _ => List<Bool?>.filled(batch.size, none))
   var counts = List<Int>(), has_unit = List<Bool>()
   for at, each in conventions {
+    invariant counts.size == at
+      and every done in 0..at { counts[done] == bad_count(conventions[done], batch, years) }
+    invariant known.size == families.size and every family in 0..families.size {
+      is_rightly_known(known[family], families[family], batch, years)
+    }
+
+    invariant at == 0 or has_unit == batch.map(entry => has_unit_of(conventions[at - 1], entry))
+
     // Those with the same unit are usually together.
     if at == 0 or each.unit_symbol() != conventions[at - 1].unit_symbol() {
       has_unit = batch.map(entry => has_unit_of(each, entry))
@@ -153,10 +196,16 @@ fn count_in_family<C: Convention>(
   edit known: [Bool?],
 ) -> Int {
   require has_unit.size == batch.size and known.size == batch.size
+  proved require every index, entry in batch { has_unit[index] == has_unit_of(convention, entry) }
+  proved require is_rightly_known(known, convention.without_unit(), batch, years)
+  claim is_rightly_known(known, convention.without_unit(), batch, years)
   claim result == bad_count(convention, batch, years)
 
   var count = 0
   for index, entry in batch {
+    invariant count == bad_count(convention, batch[..index], years)
+    invariant is_rightly_known(known, convention.without_unit(), batch, years)
+
     if not has_unit[index] and known[index] is some(is_bad) {
       count += Int(is_bad)
     } else {

@@ -1,6 +1,7 @@
 // A family is the conventions that differ only in a unit which may be left out. They all read an
 // entry alike unless one of their units is in it, so such an entry only has to be read once.
-import ./convention { Convention }
+import ./convention { Convention, has_unit_of, value_of }
+import ./year_range { YearRange }
 
 // Names each family in which a convention has a unit, by what's left without that unit.
 pub fn families_of<C: Convention>(conventions: [C]) -> List<C?> {
@@ -13,14 +14,23 @@ pub fn families_of<C: Convention>(conventions: [C]) -> List<C?> {
 }
 
 pub fn family_of<C: Convention>(convention: C, families: [C?]) -> Size? {
+  claim if result is some(at) {
+    at < families.size and families[at] == convention.without_unit()
+  }
+
   if families.is_empty() { none } else { families.find(convention.without_unit()) }
 }
 
-pub fn has_unit_of<C: Convention>(convention: C, entry: Str) -> Bool {
-  convention.unit_symbol() is some(symbol) and entry.contains(symbol)
+// How a family reads an entry that has none of its units.
+pub spec fn family_value<C: Convention>(family: C?, entry: Str, years: YearRange?) -> C.Value? {
+  value_of(try family, entry, years)
 }
 
 fn units_of<C: Convention>(conventions: [C]) -> List<Text> {
+  claim every each in conventions {
+    if each.unit_symbol() is some(symbol) { result.has(symbol) }
+  }
+
   var units = List<Text>()
   for each in conventions {
     if each.unit_symbol() is some(symbol) { units.push_unique(symbol) }
@@ -33,9 +43,26 @@ fn units_of<C: Convention>(conventions: [C]) -> List<Text> {
 pub type StandIns<C: Convention> { units: List<Text>, pub readonly conventions: List<C> }
 
 pub fn StandIns.new(conventions: [C]) -> StandIns<C> {
+  claim every entry: Str {
+    every years: YearRange? {
+      if result.cover(entry) {
+        every each in conventions {
+          value_of(each, entry, years) == value_of(stand_in(each), entry, years)
+        }
+      }
+    }
+  }
+
+  claim every each in conventions { result.conventions.has(stand_in(each)) }
+  claim every bare in result.conventions {
+    any each in conventions { stand_in(each) == bare }
+  }
+
   var bare = List<C>()
-  for each in conventions { bare.push_unique(each.without_unit() else each) }
+  for each in conventions { bare.push_unique(stand_in(each)) }
   StandIns { units: units_of(conventions), conventions: bare }
 }
+
+pub fn stand_in<C: Convention>(convention: C) -> C { convention.without_unit() else convention }
 
 pub fn StandIns.cover(self, entry: Str) -> Bool { @units.all(unit => not entry.contains(unit)) }

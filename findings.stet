@@ -4,12 +4,11 @@ part report
 
 import unicode
 import ./convention { Convention, is_blank, value_of }
-import ./conversion { Outcome, disagree_on, is_outcome_of, outcome_of }
+import ./conversion { Outcome, disagree_on, is_outcome_of, outcomes_of }
 import ./disputes { Reading, agree_on, are_readings_of, pick_examples, readings_of }
 import ./elimination {
   BadEntry, Rejection, are_bad, are_first_bad, bad_count, bad_counts, eliminate, find_bad_entries,
 }
-import ./families { StandIns }
 import ./year_range { YearRange }
 
 pub type Findings<C: Convention> {
@@ -71,13 +70,7 @@ pub fn examine<C: Convention>(
   claim follows_from(result, old batch, allowed_bad, candidates, years)
 
   (survivors, rejected) = eliminate(batch, candidates, allowed_bad, years)
-  stand_ins = StandIns.new(survivors)
-  outcomes = batch.map(entry => if stand_ins.cover(entry) {
-    outcome_of(entry, stand_ins.conventions, years)
-  } else {
-    outcome_of(entry, survivors, years)
-  })
-
+  outcomes = outcomes_of(batch, survivors, years)
   Findings { batch, allowed_bad, years, survivors, rejected, outcomes }
 }
 

@@ -1,11 +1,12 @@
 // The ways to write a number.
 
-part number_grammar
+part number_grammar, proofs/optional_units
 
 import decimal { Unbounded }
 import unicode
-import ./convention { Convention, Flaw }
+import ./convention { Convention, Flaw, has_unit_of, value_of }
 import ./units { InvalidUnit, Unit, markings_of, strip_unit }
+import ./year_range { YearRange }
 
 pub table DecimalMark | mark: Str {
   point               | "."
@@ -147,6 +148,7 @@ pub NumberConvention is Convention {
 
   fn parse(self, text: Str) -> Unbounded fails Flaw {
     claim never panics
+    claim terminates
     claim succeeds == (layout_of(self, text) is not none)
     claim if succeeds and layout_of(self, text) is some(layout) {
       is_value_of(result, plain_form(self, text, layout))
@@ -174,6 +176,7 @@ pub NumberConvention is Convention {
   }
 
   fn without_unit(self) -> NumberConvention? {
+    proof unit_matters_only_where_written(self)
     if @unit is some(unit) and unit.is_required() { return none }
     NumberConvention { ..self, unit: none }
   }
@@ -191,6 +194,8 @@ fn has_different_unit(convention: NumberConvention, text: Str) -> Bool {
 // Returns the layout in which the text is a number, and its plain text. Each has to be tried, since
 // a unit can look like a sign: 5 IDR doesn't have the sign DR, and 5 DR doesn't have the unit R.
 fn find_layout(convention: NumberConvention, text: Str) -> (Layout, Text) fails Flaw {
+  claim never panics
+  claim terminates
   claim succeeds == (layout_of(convention, text) is not none)
   claim if succeeds {
     layout_of(convention, text) == result.0
@@ -212,8 +217,11 @@ fn find_layout(convention: NumberConvention, text: Str) -> (Layout, Text) fails 
   fail flaw
 }
 
-// Rewrites a number as an optional minus, digits, a point and more digits.
+// Rewrites a number as an optional minus and digits, with a point for any decimal mark. That's
+// never longer than the text, so proofs know that any convention can finish reading any entry.
 fn plain_text(convention: NumberConvention, text: Str, layout: Layout) -> Text fails Flaw {
+  claim never panics
+  claim terminates
   claim succeeds == is_number(convention, text, layout)
   claim if succeeds { result.bytes == plain_form(convention, text, layout) }
 
@@ -224,10 +232,13 @@ fn plain_text(convention: NumberConvention, text: Str, layout: Layout) -> Text f
   if not fraction.bytes.all(byte => byte.is_digit()) { fail Flaw.wrong_shape }
 
   var plain: Text = sign
+  prove plain.size + whole.size <= text.size <= Size.max_items()
   add_whole_digits(edit plain, whole, convention.grouping)
+  if after_mark is none { return plain }
 
   // 5,- is a round price and not minus five, and a stray "5," mustn't make 1,250 small.
-  if after_mark is not none and fraction.is_empty() { fail Flaw.wrong_shape }
+  if fraction.is_empty() { fail Flaw.wrong_shape }
+  prove plain.size + 1 + fraction.size <= text.size
   plain.push('.')
   plain.add(fraction)
   plain
@@ -240,6 +251,8 @@ fn split_amount(convention: NumberConvention, text: Str, layout: Layout) -> (Str
   claim if result is some((sign, _)) {
     sign == if has_minus(convention, text, layout) { "-" } else { "" }
   }
+
+  claim if result is some((sign, digits)) { sign.size + digits.size <= text.size }
 
   outer = if layout is :unit_outside { try strip_unit(text, try convention.unit) } else { text }
   (sign, unsigned) = split_sign(outer, convention.negative)
@@ -290,6 +303,8 @@ fn strip_word(text: Str, word: Str) -> Str? {
 fn add_whole_digits(edit plain: Text, whole: Str, grouping: Grouping) fails Flaw {
   spec chars = whole.chars.remaining()
 
+  require plain.size + whole.size <= Size.max_items()
+  claim plain.size <= (old plain).size + whole.size
   claim succeeds == is_whole_part(chars, grouping)
   claim if succeeds { plain.bytes == (old plain).bytes + digits_in(chars) }
 
@@ -297,6 +312,7 @@ fn add_whole_digits(edit plain: Text, whole: Str, grouping: Grouping) fails Flaw
   spec var done = 0
   for c in whole.chars {
     invariant 0 <= run <= done <= chars.size and _rest.chars.remaining() == chars[done..]
+    invariant plain.size + _rest.size <= (old plain).size + whole.size
 
     // Every digit so far has been copied. Those after the last mark are the run.
     invariant plain.bytes == (old plain).bytes + digits_in(chars[..done])

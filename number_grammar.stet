@@ -22,7 +22,11 @@ spec fn is_number(convention: NumberConvention, text: Str, layout: Layout) -> Bo
 spec fn plain_form(convention: NumberConvention, text: Str, layout: Layout) -> [u8] {
   (whole, fraction) = sides_of(convention, text, layout)
   sign: [u8] = if has_minus(convention, text, layout) { ['-'] } else { [] }
-  sign + digits_in(whole.chars.remaining()) + ['.'] + (fraction else "")
+  sign + digits_in(whole.chars.remaining()) + point_and(fraction else "")
+}
+
+spec fn point_and(fraction: [u8]) -> [u8] {
+  if fraction.size == 0 { [] } else { ['.'] + fraction }
 }
 
 // Says that the decimal library reads a plain form as this value.
@@ -244,7 +248,7 @@ proof fn splits(plain: Str, sign: [u8], whole: [u8], fraction: [u8]) {
   require sign.size == 0 or sign == ['-']
   require every byte in whole { '0' <= byte <= '9' }
   require every byte in fraction { '0' <= byte <= '9' }
-  require whole.size + fraction.size > 0 and plain.bytes == sign + whole + ['.'] + fraction
+  require whole.size + fraction.size > 0 and plain.bytes == sign + whole + point_and(fraction)
   claim decimal.split(plain) is some(parts)
     and parts.is_negative == (sign.size == 1)
     and parts.whole == whole
@@ -253,9 +257,11 @@ proof fn splits(plain: Str, sign: [u8], whole: [u8], fraction: [u8]) {
 
   spec point = sign.size + whole.size
   prove every at in 0..whole.size { plain[sign.size + at] == whole[at] }
-  prove plain[point] == '.'
+  prove if fraction.size > 0 { plain[point] == '.' }
   prove every at in sign.size..point { '0' <= plain[at] <= '9' }
   prove every at in point + 1..plain.size { '0' <= plain[at] <= '9' }
   prove plain.bytes.skip(sign.size, ascii_set("0123456789")) == point
-  prove plain.bytes.skip(point + 1, ascii_set("0123456789")) == plain.size
+  prove if fraction.size > 0 {
+    plain.bytes.skip(point + 1, ascii_set("0123456789")) == plain.size
+  }
 }
