@@ -1,6 +1,6 @@
 // Converts the entries on which the survivors agree.
 import ./convention { Convention, is_blank, value_of }
-import ./families { StandIns, stand_in }
+import ./families { StandIns }
 import ./year_range { YearRange }
 
 pub type Outcome<Value> =
@@ -44,20 +44,6 @@ pub fn outcomes_of<C: Convention>(
   batch.map(entry => {
     if not stand_ins.cover(entry) { return outcome_of(entry, survivors, years) }
     outcome = outcome_of(entry, stand_ins.conventions, years)
-    prove every each in survivors {
-      value_of(each, entry, years) == value_of(stand_in(each), entry, years)
-    }
-
-    prove every bare in stand_ins.conventions {
-      any each in survivors { value_of(each, entry, years) == value_of(bare, entry, years) }
-    }
-
-    prove every each in survivors {
-      any bare in stand_ins.conventions {
-        value_of(each, entry, years) == value_of(bare, entry, years)
-      }
-    }
-
     prove is_outcome_of(outcome, entry, survivors, years)
     outcome
   })

@@ -3,7 +3,8 @@
 import ./convention { Convention, has_unit_of, value_of }
 import ./year_range { YearRange }
 
-// Names each family in which a convention has a unit, by what's left without that unit.
+// Names each family in which a convention has a unit, by what's left without that unit. Those
+// whose unit is required are the family none, which reads nothing without one.
 pub fn families_of<C: Convention>(conventions: [C]) -> List<C?> {
   var families = List<C?>()
   for each in conventions {
@@ -13,6 +14,7 @@ pub fn families_of<C: Convention>(conventions: [C]) -> List<C?> {
   families
 }
 
+// Returns none if the convention has nothing to share. Dates never do, so they aren't even copied.
 pub fn family_of<C: Convention>(convention: C, families: [C?]) -> Size? {
   claim if result is some(at) {
     at < families.size and families[at] == convention.without_unit()

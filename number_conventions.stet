@@ -312,7 +312,6 @@ fn add_whole_digits(edit plain: Text, whole: Str, grouping: Grouping) fails Flaw
   spec var done = 0
   for c in whole.chars {
     invariant 0 <= run <= done <= chars.size and _rest.chars.remaining() == chars[done..]
-    invariant plain.size + _rest.size <= (old plain).size + whole.size
 
     // Every digit so far has been copied. Those after the last mark are the run.
     invariant plain.bytes == (old plain).bytes + digits_in(chars[..done])

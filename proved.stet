@@ -58,6 +58,7 @@ pub proof fn no_number_is_wrong(
     }
   }
 
+  // The real convention survives, so it had its say in every outcome.
   if numbers(batch, allowed_bad, candidates) returns found { prove found.survivors.has(real) }
 }
 

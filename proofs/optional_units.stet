@@ -34,7 +34,6 @@ proof fn holds_for_entry(convention: NumberConvention, entry: Str, years: YearRa
   }
 
   unit_is_in_text(convention, text)
-  prove entry.contains(text)
   prove if not has_unit_of(convention, entry) {
     layout_of(convention, text) is none | some(:no_unit)
   }
@@ -59,26 +58,16 @@ proof fn unit_is_in_text(convention: NumberConvention, text: Str) {
     ends_are_in_text(text, unit.symbol)
     ends_are_in_text(inner, unit.symbol)
     unsigned_is_in_text(text, convention.negative)
-    prove unsigned.contains(inner)
-    contains_in_turn(text, unsigned, inner)
-    contains_in_turn(text, inner, unit.symbol)
   }
 }
 
 proof fn unsigned_is_in_text(text: Str, style: NegativeStyle) {
   claim text.contains(without_sign(text, style))
 
-  prove appears_at(text, text, 0)
-
   ends_are_in_text(text, "-")
   ends_are_in_text(text, "\u{2212}")
   ends_are_in_text(text, "+")
   ends_are_in_text(text, "(")
-  ends_are_in_text(text, text.last_bytes(2))
-  if text.strip_prefix("(") is some(rest) {
-    ends_are_in_text(rest, ")")
-    if rest.strip_suffix(")") is some(inside) { contains_in_turn(text, rest, inside) }
-  }
 }
 
 proof fn ends_are_in_text(text: Str, end: Str) {
@@ -88,12 +77,4 @@ proof fn ends_are_in_text(text: Str, end: Str) {
   if text.strip_prefix(end) is some(rest) {
     prove appears_at(text, end, 0) and appears_at(text, rest, end.size)
   }
-
-  if text.strip_suffix(end) is some(rest) {
-    prove appears_at(text, rest, 0) and appears_at(text, end, rest.size)
-  }
-}
-
-proof fn contains_in_turn(outer: Str, middle: Str, inner: Str) {
-  claim if outer.contains(middle) and middle.contains(inner) { outer.contains(inner) }
 }
