@@ -42,6 +42,7 @@ None.
 - CR or DR may be on either side of a unit that follows the digits, and needs no space: `5 USD CR`, `5 CR USD` and `5CR` are all read.
 - "Has a different unit" is only for a known unit on the convention's own side. Under `-$####.##`, `5 €` and `Kč5` don't have that form.
 - An entry's own unit decides whether a decimal mark may follow it. So `$.50` "has a different unit" under `-₹####.##`, while `₹.500`, which is no number, "doesn't have that form" under `-$####.##`.
+- A point or a comma that may not follow an entry's unit gives the reason "doesn't have that form", even where it's the convention's grouping mark, as with `₹.500` under `-₹#.###,##`.
 - If candidates that I pass agree on an entry's value but not on its unit, as `IDR` and `I` with DR can, the findings give the first survivor's.
 - Numbers are compared by value, so 1.50 is 1.5 and -0 is 0.
 - Only whitespace is blank. A placeholder such as -, n/a or NULL is a bad entry, and counts against the allowance.

@@ -123,8 +123,21 @@ The rules below are proved for every call that returns. That a call never panics
 - That the defaults are the 48 and the 27 described above. A test names each one, and another checks that no default reads four bare digits as a date.
 - Which candidates a batch's units, CR and DR add, and in what order. What `with_unit` gives, and which units it refuses.
 - That a batch with no unit, CR or DR gets the findings and the report of the usual 27.
+- That an entry with a decimal mark directly after its unit gives no number, on entries as they're written and with units that end in any character. What's proved is that the reader follows the grammar, which has that rule.
+- Which entries are picked as examples when a batch has several units. They're compared with a plain model.
 - The report, whether a failure of `values()` is `:ambiguous` or `:unexplained`, how a value prints, and that there are fewer examples than survivors.
 
 **Checked at run time:** that `readings` is given an index in the batch, and that a convention which you build makes sense.
 
-A million entries take about 0.3 s when few conventions survive, with a range or without, and about 5 s when 27 for numbers do, as with plain integers. When nothing survives, `closest()` and the report read the whole batch under every candidate, which takes about 5 s more for each unit in it. The scripts in test/ and slow/ time them.
+## How long it takes
+These are for a million entries, with their report. When nothing survives, most of the time goes on `closest()`, which the report calls.
+
+| The batch | About |
+|-|-|
+| Dates, with a range or without, or amounts that leave few survivors | 0.1 to 0.7 s |
+| Amounts that leave many, such as plain integers or `1,250`, with 16 of `n/a` allowed as bad | 4 to 5 s |
+| The same, with 16 stray currencies in place of those | 5 s |
+| Dollars with one `n/a`, so that nothing survives | 5 s |
+| The 16 known currencies in turn, so that nothing survives | 7 s |
+
+The scripts in test/ time them. They fail if stray or mixed currencies take over three times as long as the row above.
