@@ -140,4 +140,4 @@ These are for a million entries, with their report. When nothing survives, most 
 | Dollars with one `n/a`, so that nothing survives | 5 s |
 | The 16 known currencies in turn, so that nothing survives | 7 s |
 
-The scripts in test/ time them. They fail if stray or mixed currencies take over three times as long as the row above.
+The scripts in test/ and slow/ time them. Those in slow/ fail if stray or mixed currencies take over three times as long as the row above.

@@ -67,6 +67,24 @@ test "two units that are both within the allowance stay in dispute" {
   expect found.unit() is none and not found.report().contains("Unit")
 }
 
+test "a few stray currencies among whole amounts are all that's in dispute" {
+  strays: List<Text> =
+    ["$", "€", "£", "₹", "USD", "EUR", "GBP", "CAD"].flat_map(unit => ["{unit} 500", "500 {unit}"])
+  found = numbers(List.filled_by(200, n => "{n}") + strays, allowed_bad: 100)
+  expect found.verdict() == :ambiguous and found.survivors.size == 459
+  expect outcomes(found) == List.filled_by(216, n => if n < 200 { "{n}" } else { "disputed" })
+
+  // A first group of three digits rules out Indian grouping, as it does in a million such amounts.
+  grouped: List<Text> = List.filled_by(300, n => "{n + 1},250")
+  expect numbers(grouped + strays, allowed_bad: 100).survivors.size == 255
+}
+
+test "the first currency is closest in a column that takes them all in turn" {
+  found = numbers(List.filled_by(160, n => "{known[n % 16]}1,234.25"))
+  expect found.verdict() == :unexplained and found.rejected.size == 459
+  expect found.report().contains("Closest is -$#,###.##, with 150 bad entries:")
+}
+
 test "a heading that's only a unit adds no candidates" {
   found = numbers(["12.50", "7.25", "USD"], allowed_bad: 1)
   expect shown(found.values()) == ["12.5", "7.25", "-"]

@@ -1,6 +1,6 @@
 // Times the report on a million amounts in more than one currency, which nothing explains.
 import conventions
-import ./large_batch { check, check_as_quick, entries }
+import ../test/large_batch { check, check_as_quick, entries }
 
 const currencies = [
   "$", "€", "£", "¥", "₹", "R$", "kr", "zł", "USD", "EUR", "GBP", "CHF", "JPY", "INR", "CAD", "AUD",

@@ -1,5 +1,5 @@
 // Times a million amounts with no unit, followed by a few that have a currency.
-import ./large_batch { check_as_quick, entries }
+import ../test/large_batch { check_as_quick, entries }
 
 const currencies = ["$", "€", "£", "₹", "USD", "EUR", "GBP", "CAD"]
 
