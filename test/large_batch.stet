@@ -14,22 +14,23 @@ pub fn check<C: Convention>(name: Str, expected: Verdict, examine: fn() -> Findi
   if found.verdict() != expected { panic("{name} should be {expected}:\n{report}") }
 }
 
-// Examines a batch and reports on it, and panics if that takes over three times as long as for
-// `plain`. A busy machine can slow one run and not the other, so a miss is timed again.
+// Examines a batch and reports on it, and panics if that takes over `max_ratio` times as long as
+// for `plain`. A busy machine can slow one run and not the other, so a miss is timed again.
 pub fn check_as_quick(
   name: Str,
   batch: [Text],
   plain: [Text],
   allowed_bad: Size,
+  max_ratio: Int = 3,
 ) -> Findings<NumberConvention> {
   for _ in 0..3 {
     (_, usual) = timed(plain, allowed_bad)
     (found, taken) = timed(batch, allowed_bad)
     Console.print("{name}: {taken}, against {usual}")
-    if taken <= usual * 3 { return found }
+    if taken <= usual * max_ratio { return found }
   }
 
-  panic("{name} takes over three times as long as it should")
+  panic("{name} takes over {max_ratio} times as long as it should")
 }
 
 fn timed(batch: [Text], allowed_bad: Size) -> (Findings<NumberConvention>, Duration) {

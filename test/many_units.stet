@@ -4,6 +4,10 @@ import ./large_batch { check_as_quick }
 
 const entries = 40_000
 
+// These batches have twice the units of those in slow/, and are small enough that the number of
+// candidates shows in their time. Reading them once for each candidate takes over 20 times as long.
+const max_ratio = 5
+
 const units = [
   "$", "€", "£", "¥", "₹", "R$", "kr", "zł", "USD", "EUR", "GBP", "CHF", "JPY", "INR", "CAD", "AUD",
   "%",
@@ -23,7 +27,7 @@ fn check_strays(form: Str, at: Size, allowed_bad: Size) {
   placeholders = List<Text>.filled(min(strays.size, allowed_bad), "n/a")
   name = "{form} with strays at {at}, and {allowed_bad} allowed"
   (batch, plain) = (inserted(amounts(form), at, strays), inserted(amounts(form), at, placeholders))
-  if check_as_quick(name, batch, plain, allowed_bad).verdict() != :ambiguous {
+  if check_as_quick(name, batch, plain, allowed_bad, max_ratio).verdict() != :ambiguous {
     panic("{name} should be ambiguous")
   }
 }
@@ -33,7 +37,8 @@ fn check_mixed(form: Str, unit_forms: [Text]) {
   bare = amounts(form)
   batch = List.filled_by(entries, n => unit_forms[n % unit_forms.size].replace("_", bare[n]))
   name = "{form} in {unit_forms.size} units"
-  if check_as_quick(name, batch, amounts("${form}") + ["n/a"], 0).verdict() != :unexplained {
+  plain = amounts("${form}") + ["n/a"]
+  if check_as_quick(name, batch, plain, 0, max_ratio).verdict() != :unexplained {
     panic("{name} should be unexplained")
   }
 }
