@@ -1,9 +1,7 @@
-fn names(conventions: [any Shown]) -> List<Text> { conventions.map(each => "{each}") }
-
-fn pattern(text: Str) -> DateConvention { DateConvention.read(text) else panic("a valid pattern") }
+import ./tests/helpers { date_pattern, names, shown }
 
 fn why_rejected(found: Findings<DateConvention>, convention: Str) -> List<BadEntry> {
-  rejection = found.rejected.first_where(each => each.convention == pattern(convention))
+  rejection = found.rejected.first_where(each => each.convention == date_pattern(convention))
     else panic("it was rejected")
   rejection.ruled_out_by
 }
@@ -18,7 +16,7 @@ test "one entry rules a convention out for the whole batch" {
   expect found.rejected.size == 47
   expect why_rejected(found, "MM/DD/YYYY") == [BadEntry { index: 1, flaw: :no_such_month }]
   expect why_rejected(found, "DD-MM-YYYY") == [BadEntry { index: 0, flaw: :wrong_shape }]
-  expect found.bad_entries(pattern("MM/DD/YYYY")).map(bad => bad.index) == [1, 2]
+  expect found.bad_entries(date_pattern("MM/DD/YYYY")).map(bad => bad.index) == [1, 2]
 }
 
 test "a convention survives as many bad entries as are allowed, and no more" {
@@ -84,12 +82,9 @@ test "six digits could be a month and a year, in either order" {
 }
 
 test "the caller can choose the candidates" {
-  found = dates(["2024-25-04"], candidates: [pattern("YYYY-MM-DD"), pattern("YYYY-DD-MM")])
+  found =
+    dates(["2024-25-04"], candidates: [date_pattern("YYYY-MM-DD"), date_pattern("YYYY-DD-MM")])
   expect names(found.survivors) == ["YYYY-DD-MM"] and found.rejected.size == 1
-}
-
-fn shown(values: [any Shown?]) -> List<Text> {
-  values.map(each => if each is some(value) { "{value}" } else { "-" })
 }
 
 test "a settled batch is converted, even its entries that are ambiguous alone" {
@@ -127,7 +122,7 @@ test "nothing is converted if nothing survives" {
 }
 
 test "the closest convention has the fewest bad entries, and is the first of a tie" {
-  (day_first, month_first) = (pattern("DD/MM/YYYY"), pattern("MM/DD/YYYY"))
+  (day_first, month_first) = (date_pattern("DD/MM/YYYY"), date_pattern("MM/DD/YYYY"))
   tied: List<Text> = ["25/04/2024", "04/25/2024"]
   expect dates(tied, candidates: [day_first, month_first]).closest() == day_first
   expect dates(tied, candidates: [month_first, day_first]).closest() == month_first
@@ -242,7 +237,7 @@ test "years and times of day aren't days and months" {
 test "four bare digits are a day and a month only if the caller passes those conventions" {
   batch: List<Text> = ["2504", "0304"]
   expect dates(batch).verdict() == :unexplained
-  expect shown(dates(batch, candidates: [pattern("DDMM"), pattern("MMDD")]).values())
+  expect shown(dates(batch, candidates: [date_pattern("DDMM"), date_pattern("MMDD")]).values())
     == ["25 April", "3 April"]
 }
 
@@ -250,7 +245,7 @@ test "two short fields with a separator are a day and a month, unless the caller
   expect shown(dates(["25/04", "03/04"]).values()) == ["25 April", "3 April"]
   expiries: List<Text> = ["03/27", "11/28"]
   expect shown(dates(expiries).values()) == ["27 March", "28 November"]
-  expect dates(expiries, candidates: DateConvention.usual() + [pattern("MM/YY")]).verdict()
+  expect dates(expiries, candidates: DateConvention.usual() + [date_pattern("MM/YY")]).verdict()
     == :ambiguous
 }
 

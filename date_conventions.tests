@@ -1,9 +1,8 @@
 import time
 import ./convention { Convention, value_of }
+import ./tests/helpers { date_pattern }
 
-fn pattern(text: Str) -> DateConvention { DateConvention.read(text) else panic("a valid pattern") }
-
-fn date(convention: Str, text: Str) -> DateValue { pattern(convention).parse(text) }
+fn date(convention: Str, text: Str) -> DateValue { date_pattern(convention).parse(text) }
 
 test "the order of the fields decides the date" {
   expect "{date("DD/MM/YY", "03/04/05")}" == "3 April '05"
@@ -76,7 +75,7 @@ test "the caller chooses the century" {
 
 fn within(first: Int, last: Int, convention: Str, text: Str) -> Text {
   years = YearRange(first, last) catch _ { panic("a valid range") }
-  "{DateConvention.place_within(pattern(convention).parse(text), years)}"
+  "{DateConvention.place_within(date_pattern(convention).parse(text), years)}"
 }
 
 test "a range includes its first year and its last" {
@@ -119,12 +118,12 @@ test "a pattern needs a month, no field twice and one separator" {
 
 test "every usual convention is read back from its pattern" {
   expect DateConvention.usual().size == 48
-  for convention in DateConvention.usual() { expect pattern("{convention}") == convention }
-  for text in ["DDMM", "MMDD"] { expect "{pattern(text)}" == text }
+  for convention in DateConvention.usual() { expect date_pattern("{convention}") == convention }
+  for text in ["DDMM", "MMDD"] { expect "{date_pattern(text)}" == text }
 }
 
 test "a date that's written in a convention is read back" (written: time.Date, is_padded: Bool) {
-  for convention in DateConvention.usual() + [pattern("DDMM"), pattern("MMDD")] {
+  for convention in DateConvention.usual() + [date_pattern("DDMM"), date_pattern("MMDD")] {
     width = if is_padded or convention.separator is :unseparated { 2 } else { 1 }
     text = "{convention}"
       .replace("YYYY", written.year.zero_pad(4))
@@ -149,7 +148,7 @@ test "a date that's written in a convention is read back" (written: time.Date, i
 test "exactly the days of the calendar are read" {
   (year, february) = each((1900, 28), (2000, 29), (2023, 28), (2024, 29))
   lengths = [0, 31, february, 31, 30, 31, 30, 31, 31, 30, 31, 30, 31, 0]
-  convention = pattern("MM/DD/YYYY")
+  convention = date_pattern("MM/DD/YYYY")
   for month, length in lengths {
     for day in 0..=99 {
       actual: DateValue? = convention.parse("{month}/{day}/{year}") catch _ { none }

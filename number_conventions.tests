@@ -1,10 +1,7 @@
 import ./convention { Convention }
+import ./tests/helpers { number_pattern }
 
-fn pattern(text: Str) -> NumberConvention {
-  NumberConvention.read(text) else panic("a valid pattern")
-}
-
-fn number(convention: Str, text: Str) -> Text { "{pattern(convention).parse(text)}" }
+fn number(convention: Str, text: Str) -> Text { "{number_pattern(convention).parse(text)}" }
 
 test "the marks decide the number" {
   expect number("-#,###.##", "1,250") == "1250"
@@ -82,7 +79,7 @@ test "what isn't a plain number is refused" {
 }
 
 test "equal numbers are the same value, however they're padded" {
-  convention = pattern("-####.##")
+  convention = number_pattern("-####.##")
   expect convention.parse("01.50") == convention.parse("1.5")
   expect convention.parse("-0.00") == convention.parse("0")
 }
@@ -94,7 +91,7 @@ test "no digit is lost from a long number" {
 
 test "every convention is read back from its pattern" {
   expect NumberConvention.usual().size == 27
-  for convention in conventions_with(none) { expect pattern("{convention}") == convention }
+  for convention in conventions_with(none) { expect number_pattern("{convention}") == convention }
   expect NumberConvention.read("-#,###,##") is none
 }
 
@@ -160,7 +157,7 @@ test "a unit has 90 conventions, and each is read back from its pattern" {
     "####.##{unit}-",
     "#'###,##{unit} CR",
   ]
-  for convention in all { expect pattern("{convention}") == convention }
+  for convention in all { expect number_pattern("{convention}") == convention }
 }
 
 test "a unit that could be taken for a part of a number is refused" {
@@ -256,7 +253,7 @@ fn model(text: Str, grouping: Grouping, decimal_mark: u8, grouping_mark: Str) ->
 test "every short text of digits and marks is read as the model reads it" {
   (name, decimal_mark, grouping_mark) =
     each(("-#,###.##", u8('.'), ","), ("-#.###,##", u8(','), "."), ("-#,##,###.##", u8('.'), ","))
-  convention = pattern(name)
+  convention = number_pattern(name)
   for size in 1..=8 {
     for code in 0..Int(4).pow(size) {
       text = code.to_radix(4, size).replace("2", ",").replace("3", ".")

@@ -1,12 +1,9 @@
 // Times the report on a million amounts in more than one currency, which nothing explains.
 import conventions
 import ../test/large_batch { check, check_as_quick, entries }
+import ../tests/known_units { currencies }
 
-const currencies = [
-  "$", "€", "£", "¥", "₹", "R$", "kr", "zł", "USD", "EUR", "GBP", "CHF", "JPY", "INR", "CAD", "AUD",
-]
-
-fn amounts(units: [Str]) -> List<Text> {
+fn amounts(units: [Text]) -> List<Text> {
   List.filled_by(entries, n => "{units[n % units.size]}{(n + 1000).with_commas()}.25")
 }
 

@@ -1,17 +1,13 @@
 // However many units a batch has, and wherever they are, it should take about as long as one with
 // just a single unit or none.
 import ./large_batch { check_as_quick }
+import ../tests/known_units { known_units }
 
 const entries = 40_000
 
 // These batches have twice the units of those in slow/, and are small enough that the number of
 // candidates shows in their time. Reading them once for each candidate takes over 20 times as long.
 const max_ratio = 5
-
-const units = [
-  "$", "€", "£", "¥", "₹", "R$", "kr", "zł", "USD", "EUR", "GBP", "CHF", "JPY", "INR", "CAD", "AUD",
-  "%",
-]
 
 // In each form, _ stands for a number that changes from entry to entry.
 fn amounts(form: Str) -> List<Text> {
@@ -23,7 +19,7 @@ fn inserted(batch: [Text], at: Size, others: [Text]) -> List<Text> {
 }
 
 fn check_strays(form: Str, at: Size, allowed_bad: Size) {
-  strays: List<Text> = units.flat_map(unit => ["{unit} 500", "500 {unit}"])
+  strays: List<Text> = known_units.flat_map(unit => ["{unit} 500", "500 {unit}"])
   placeholders = List<Text>.filled(min(strays.size, allowed_bad), "n/a")
   name = "{form} with strays at {at}, and {allowed_bad} allowed"
   (batch, plain) = (inserted(amounts(form), at, strays), inserted(amounts(form), at, placeholders))
@@ -44,7 +40,7 @@ fn check_mixed(form: Str, unit_forms: [Text]) {
 }
 
 fn main() {
-  both_sides: List<Text> = units.flat_map(unit => ["{unit}_", "_ {unit}"])
+  both_sides: List<Text> = known_units.flat_map(unit => ["{unit}_", "_ {unit}"])
   or_none = both_sides + ["_"]
   for form in ["_", "_,250", "_.25 DR"] {
     check_mixed(form, both_sides)

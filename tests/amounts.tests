@@ -1,17 +1,7 @@
 // Batches of amounts with a currency, a percent sign, or CR and DR, through the public calls.
 import conventions { Convention, Findings, NumberConvention, dates, numbers }
-
-fn pattern(text: Str) -> NumberConvention {
-  NumberConvention.read(text) else panic("a valid pattern")
-}
-
-fn survivors(found: Findings<NumberConvention>) -> List<Text> {
-  found.survivors.map(each => "{each}")
-}
-
-fn shown(values: [any Shown?]) -> List<Text> {
-  values.map(each => if each is some(value) { "{value}" } else { "-" })
-}
+import ./helpers { names, number_pattern, shown }
+import ./known_units { currencies, known_units }
 
 fn outcomes(found: Findings<NumberConvention>) -> List<Text> {
   found.outcomes.map(outcome => match outcome {
@@ -25,7 +15,7 @@ fn outcomes(found: Findings<NumberConvention>) -> List<Text> {
 test "dollars settle, wherever their sign is and though one has no unit" {
   found = numbers(["$1,250", "-$234,567.80", "$-.50", "980"])
   expect shown(found.values()) == ["1250", "-234567.8", "-0.5", "980"]
-  expect survivors(found) == ["-$#,###.##"] and found.rejected.size == 53
+  expect names(found.survivors) == ["-$#,###.##"] and found.rejected.size == 53
   expect found.unit() == "$"
   expect found.report().lines()[1..4] == ["Unit: $", "", "Surviving:"]
 }
@@ -33,7 +23,7 @@ test "dollars settle, wherever their sign is and though one has no unit" {
 test "euros settle with their unit after them" {
   found = numbers(["1.250 €", "(2.400,50\u{a0}€)", "(3)€"])
   expect shown(found.values()) == ["1250", "-2400.5", "-3"]
-  expect survivors(found) == ["(#.###,##€)"]
+  expect names(found.survivors) == ["(#.###,##€)"]
 }
 
 test "a dollar sign doesn't say what a comma means" {
@@ -48,7 +38,7 @@ test "a euro among dollars leaves a batch unexplained" {
   found = numbers(["$5.00", "€6.00", "$7.00"])
   expect found.verdict() == :unexplained and found.rejected.size == 81
   expect found.unit() is none
-  expect found.closest() == pattern("-$####.##")
+  expect found.closest() == number_pattern("-$####.##")
   expect found.report().contains("with 1 bad entry:\n  #2 \"€6.00\" has a different unit\n")
 }
 
@@ -80,7 +70,7 @@ test "a few stray currencies among whole amounts are all that's in dispute" {
 }
 
 test "the first currency is closest in a column that takes them all in turn" {
-  found = numbers(List.filled_by(160, n => "{known[n % 16]}1,234.25"))
+  found = numbers(List.filled_by(160, n => "{currencies[n % 16]}1,234.25"))
   expect found.verdict() == :unexplained and found.rejected.size == 459
   expect found.report().contains("Closest is -$#,###.##, with 150 bad entries:")
 }
@@ -95,16 +85,16 @@ test "a heading that's only a unit adds no candidates" {
 test "which of CR and DR is negative is for the caller to say" {
   found = numbers(["125,000.00 DR", "300.00 Cr", "45.10", "0.00 DR"])
   expect found.verdict() == :ambiguous and found.rejected.size == 43
-  expect survivors(found) == ["#,###.## DR", "#,###.## CR"]
+  expect names(found.survivors) == ["#,###.## DR", "#,###.## CR"]
   expect outcomes(found) == ["disputed", "disputed", "45.1", "0"]
-  expect shown(numbers(found.batch, candidates: [pattern("#,###.## DR")]).values())
+  expect shown(numbers(found.batch, candidates: [number_pattern("#,###.## DR")]).values())
     == ["-125000", "300", "45.1", "0"]
 }
 
 test "an amount can have both a unit and CR or DR" {
   found = numbers(["₹1,25,000.00 Dr", "₹300.00 Cr"])
   expect found.verdict() == :ambiguous and found.rejected.size == 88
-  expect survivors(found) == ["₹#,##,###.## DR", "₹#,##,###.## CR"]
+  expect names(found.survivors) == ["₹#,##,###.## DR", "₹#,##,###.## CR"]
 }
 
 test "a debit's mark or a dash can't be passed as a unit, which would lose the sign" {
@@ -152,11 +142,11 @@ test "a unit that isn't known is read only if its conventions are passed" {
   crowns: List<Text> = ["1 250,50 Kč", "-80 Kč"]
   expect numbers(crowns).verdict() == :unexplained and numbers(crowns).rejected.size == 27
   found = numbers(crowns, candidates: NumberConvention.with_unit("Kč"))
-  expect shown(found.values()) == ["1250.5", "-80"] and survivors(found) == ["-# ###,##Kč"]
+  expect shown(found.values()) == ["1250.5", "-80"] and names(found.survivors) == ["-# ###,##Kč"]
 
   rupees = numbers(["Rs.500", "Rs. 1,25,000"], candidates: NumberConvention.with_unit("Rs."))
   expect shown(rupees.values()) == ["500", "125000"]
-  expect shown(numbers(["5 IDR"], candidates: [pattern("####.##IDR DR")]).values()) == ["5"]
+  expect shown(numbers(["5 IDR"], candidates: [number_pattern("####.##IDR DR")]).values()) == ["5"]
 }
 
 test "rupees with a point after their sign aren't fractions" {
@@ -173,8 +163,12 @@ test "a point after the rupee sign makes a bad entry, if one is allowed" {
   found = numbers(["₹500", "₹.250", "₹1200"], allowed_bad: 1)
   expect shown(found.values()) == ["500", "-", "1200"] and found.unit() == "₹"
   expect found.survivors.size == 27 and found.rejected.size == 27
-  expect numbers(["₹.500"], 0, [pattern("-$####.##")]).report().contains("doesn't have that form")
-  expect numbers(["$.50"], 0, [pattern("-₹####.##")]).report().contains("has a different unit")
+  expect numbers(["₹.500"], 0, [number_pattern("-$####.##")])
+    .report()
+    .contains("doesn't have that form")
+  expect numbers(["$.50"], 0, [number_pattern("-₹####.##")])
+    .report()
+    .contains("has a different unit")
 }
 
 test "a decimal mark is read after a dollar, a pound, a euro, a space or a sign" {
@@ -186,12 +180,12 @@ test "a decimal mark is read after a dollar, a pound, a euro, a space or a sign"
 test "the unit comes from the converted entries, and not from the survivors" {
   expect numbers(["5", "", " 6 kr "]).unit() == "kr"
   expect numbers(["$1,250", "980"]).unit() is none
-  expect numbers(["5", "6 DR"], candidates: [pattern("####.##R DR")]).unit() is none
+  expect numbers(["5", "6 DR"], candidates: [number_pattern("####.##R DR")]).unit() is none
   expect dates(["25/04/2024"]).unit() is none
 }
 
 test "the report spells out what can't be seen in a unit" {
-  candidates = [pattern("-\u{1b}c####.##")]
+  candidates = [number_pattern("-\u{1b}c####.##")]
   report = numbers([each("\u{1b}c5", "x")], 0, candidates).report()
   expect report.contains(`-\u{1b}c####.##`) and not report.contains("\u{1b}")
 }
@@ -199,7 +193,8 @@ test "the report spells out what can't be seen in a unit" {
 test "a convention that a caller builds has no unit unless it's given one" {
   built = NumberConvention { decimal_mark: :point, grouping: :comma, negative: :trailing_cr }
   in_dollars = NumberConvention { ..built, unit: conventions.Unit.new("USD", :after) }
-  expect Set.of([built, in_dollars]) == Set.of([pattern("#,###.## CR"), pattern("#,###.##USD CR")])
+  expect Set.of([built, in_dollars])
+    == Set.of([number_pattern("#,###.## CR"), number_pattern("#,###.##USD CR")])
 }
 
 test "candidates that are passed are the only ones tried, even if they're the usual ones or none" {
@@ -230,7 +225,7 @@ test "what isn't a number adds no candidates" {
 }
 
 // Every candidate survives when every entry may be bad.
-fn tried(batch: [Text]) -> List<Text> { survivors(numbers(copy batch, batch.size)) }
+fn tried(batch: [Text]) -> List<Text> { names(numbers(copy batch, batch.size).survivors) }
 
 // The patterns that the candidates should have, for units that are written as in "$_" and "_€".
 fn expected(units: [Text], has_cr_or_dr: Bool) -> List<Text> {
@@ -257,13 +252,8 @@ test "units add their candidates in order of first appearance, and CR or DR adds
   expect tried(batch + [each("9 cr", "$9 DR")]) == expected(["_", "_€", "$_", "€_"], true)
 }
 
-const known: List<Text> = [
-  "$", "€", "£", "¥", "₹", "R$", "kr", "zł", "USD", "EUR", "GBP", "CHF", "JPY", "INR", "CAD", "AUD",
-  "%",
-]
-
 test "each known unit is found on either side, however the number is signed and spaced" {
-  (symbol, space) = (each(known), each("", " \u{a0}"))
+  (symbol, space) = (each(known_units), each("", " \u{a0}"))
   unit = each("{symbol}_", "_{symbol}")
   signs = ["_", "-_", "\u{2212}_", "+_", "_-", "_\u{2212}", "_+", "(_)", "_CR", "_dr"]
   for sign in signs {

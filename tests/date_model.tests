@@ -2,6 +2,7 @@
 // model works from a convention's pattern, and shares no code or table with the reader.
 import conventions { Convention, DateConvention, DateValue, Flaw, Year, YearRange }
 import time
+import ./helpers { date_pattern }
 
 type Answer = date(DateValue) | refused(Flaw)
 
@@ -61,7 +62,7 @@ fn model(text: Str, order: Str, mark: Str) -> Answer {
 }
 
 fn expect_as_model(texts: [Text], order: Str, mark: Str) {
-  convention = DateConvention.read(order.replace("/", mark)) else panic("a valid pattern")
+  convention = date_pattern(order.replace("/", mark))
   for text in texts {
     actual = Answer.date(convention.parse(text)) catch flaw { Answer.refused(flaw) }
     expect (convention, text, actual) == (convention, text, model(text, order, mark))
@@ -119,7 +120,7 @@ const range_ends = [0, 99, 100, 1601, 1900, 1901, 1924, 1999, 2000, 2023, 2024, 
 
 test "within a range, dates are read as the model reads them" {
   order = each(orders)
-  convention = DateConvention.read(order) else panic("a valid pattern")
+  convention = date_pattern(order)
   var texts = Set<Text>()
   for year in ["0000", "0024", "1900", "1999", "2000", "2001", "2023", "2024", "9999", "20xx"] {
     for (day, month) in [("28", "02"), ("29", "02"), ("30", "02"), ("29", "03"), ("01", "13")] {

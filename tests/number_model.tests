@@ -2,6 +2,7 @@
 // works from a convention's pattern, and shares no code or table with the reader.
 import conventions { Convention, NumberConvention }
 import unicode
+import ./helpers { number_pattern }
 
 // A pattern such as (#.###,##), taken apart. `groups` is its whole part, such as #.###.
 data Form { before: Text, groups: Text, decimal_mark: Text, after: Text }
@@ -105,16 +106,12 @@ fn joined(pieces: [Text], most: Size) -> List<Text> {
   all
 }
 
-fn pattern(text: Str) -> NumberConvention {
-  NumberConvention.read(text) else panic("a valid pattern")
-}
-
 // The usual 27, and the 18 with CR and DR.
 fn without_unit() -> List<NumberConvention> {
   usual = NumberConvention.usual()
   usual + usual
     .filter(each => each.negative is :trailing_minus)
-    .flat_map(each => [" DR", " CR"].map(word => pattern("{each}".replace("-", word))))
+    .flat_map(each => [" DR", " CR"].map(word => number_pattern("{each}".replace("-", word))))
 }
 
 test "any few digits, signs and letters of CR and DR are read as the model reads them" {
@@ -219,10 +216,10 @@ test "any few digits, signs and units are read as the model reads them, and in o
   bare = each("-#,###.##", "#.###,##-", "(# ###.##)", "####.## DR", "#'###.## CR")
   symbol: Text = each("$", "%", "¢/l", "kr", "Rs.", "R", "IDR")
   unit: (Text, Text) = if each(true, false) { (symbol, "") } else { ("", symbol) }
-  form = form_of(pattern(bare))
+  form = form_of(number_pattern(bare))
   signs = signs_of(form)
   convention =
-    pattern("{form.before}{unit.0}{form.groups}{form.decimal_mark}##{unit.1}{form.after}")
+    number_pattern("{form.before}{unit.0}{form.groups}{form.decimal_mark}##{unit.1}{form.after}")
   var pieces: List<Text> = ["250", ".", " ", "-", "+", symbol]
   pieces.append(if bare.ends_with("R") { ["DR", "cr"] } else { ["(", ")"] })
   for padded in joined(pieces, 4) {

@@ -1,9 +1,8 @@
 import conventions { DateConvention, dates, numbers }
 import unicode
+import ./helpers { date_pattern }
 
-fn patterns(texts: [Str]) -> List<DateConvention> {
-  texts.map(text => DateConvention.read(text) else panic("a valid pattern"))
-}
+fn patterns(texts: [Str]) -> List<DateConvention> { texts.map(date_pattern) }
 
 fn four_candidates() -> List<DateConvention> {
   patterns(["DD/MM/YYYY", "MM/DD/YYYY", "YYYY/MM/DD", "YYYY-MM-DD"])

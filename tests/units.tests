@@ -1,13 +1,10 @@
 // What a unit may do to a number, tried with every character that a unit could have.
 import conventions { Convention, NumberConvention, Side, Unit }
+import ./helpers { number_pattern }
 
 // The first two planes, which have all of Unicode's signs and symbols.
 fn characters() -> List<Char> {
   List.filled_by(0x2_0000, code => u32(code)).filter_map(Char.of)
-}
-
-fn pattern(text: Str) -> NumberConvention {
-  NumberConvention.read(text) else panic("a valid pattern")
 }
 
 // Returns none if the unit is refused.
@@ -21,7 +18,7 @@ fn number(convention: NumberConvention, text: Str) -> Text? {
 }
 
 test "a decimal mark that touches a unit is read only if the unit ends in $, £ or €" {
-  (plain, mark) = each((pattern("-#,###.##"), "."), (pattern("-#.###,##"), ","))
+  (plain, mark) = each((number_pattern("-#,###.##"), "."), (number_pattern("-#.###,##"), ","))
   start = each("", "S", "$")
   for last in characters() {
     symbol = "{start}{last}"
@@ -35,7 +32,8 @@ test "a decimal mark that touches a unit is read only if the unit ends in $, £ 
 }
 
 test "a unit may be left out unless it has one of the six signs for a fraction" {
-  (plain, form, side) = (pattern("-####.##"), each("_", "US_/l"), each(Side.before, Side.after))
+  (plain, form, side) =
+    (number_pattern("-####.##"), each("_", "US_/l"), each(Side.before, Side.after))
   var needed = ""
   for c in characters() {
     convention = with_unit(plain, form.replace("_", "{c}"), side) else continue
