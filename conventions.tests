@@ -1,3 +1,4 @@
+// The rules for a whole batch, by example. Those for years and units are in tests/.
 import ./tests/helpers { date_pattern, names, shown }
 
 fn why_rejected(found: Findings<DateConvention>, convention: Str) -> List<BadEntry> {

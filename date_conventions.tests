@@ -1,3 +1,4 @@
+// How one convention reads one date, and the patterns that name the conventions.
 import time
 import ./convention { Convention, value_of }
 import ./tests/helpers { date_pattern }

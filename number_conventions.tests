@@ -1,3 +1,4 @@
+// How one convention reads one number, and the patterns that name the conventions.
 import ./convention { Convention }
 import ./tests/helpers { number_pattern }
 
@@ -158,31 +159,6 @@ test "a unit has 90 conventions, and each is read back from its pattern" {
     "#'###,##{unit} CR",
   ]
   for convention in all { expect number_pattern("{convention}") == convention }
-}
-
-test "a unit that could be taken for a part of a number is refused" {
-  unit = each(
-    "",
-    "m2",
-    "dr",
-    "CR",
-    "cR",
-    ".x",
-    "US $",
-    "a\u{a0}",
-    "a\n",
-    "#",
-    "a+",
-    "a-b",
-    "\u{2212}",
-    "a(",
-    ")a",
-    "a,",
-    "'",
-    "\u{2019}",
-  )
-  expect NumberConvention.with_unit(unit) fails InvalidUnit { .. }
-  expect unit.is_empty() or NumberConvention.read("-{unit}####.##") is none
 }
 
 test "only what a convention prints is a pattern" {

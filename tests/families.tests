@@ -8,7 +8,7 @@ const entries: List<Text> = [
   "-€7", "7 €", "7%", "7 R", "7 IDR", "50¢", "₹.500", "n/a", "",
 ]
 
-type Pick = Int where 0 <= it < 21
+type Pick = Int where 0 <= it < entries.size
 type Picks = List<Pick> where it.size <= 8
 type Allowance = Int where 0 <= it <= 4
 

@@ -1,3 +1,4 @@
+// What the report says, and how it shows text that came from outside.
 import conventions { DateConvention, dates, numbers }
 import unicode
 import ./helpers { date_pattern }

@@ -1,5 +1,6 @@
-// What a unit may do to a number, tried with every character that a unit could have.
-import conventions { Convention, NumberConvention, Side, Unit }
+// Which units are refused, which may be left out, and which a decimal mark may touch. Each rule is
+// tried with every character that a unit could have.
+import conventions { Convention, InvalidUnit, NumberConvention, Side, Unit }
 import ./helpers { number_pattern }
 
 // The first two planes, which have all of Unicode's signs and symbols.
@@ -41,6 +42,41 @@ test "a unit may be left out unless it has one of the six signs for a fraction" 
   }
 
   expect needed == "%¢\u{66a}‰‱％"
+}
+
+test "a unit that could be taken for a part of a number is refused" {
+  unit = each(
+    "",
+    "m2",
+    "dr",
+    "CR",
+    "cR",
+    ".x",
+    "US $",
+    "a\u{a0}",
+    "a\n",
+    "#",
+    "a+",
+    "a-b",
+    "\u{2212}",
+    "a(",
+    ")a",
+    "a,",
+    "'",
+    "\u{2019}",
+  )
+  expect NumberConvention.with_unit(unit) fails InvalidUnit { .. }
+  expect unit.is_empty() or NumberConvention.read("-{unit}####.##") is none
+}
+
+test "a debit's mark or a dash can't be passed as a unit, which would lose the sign" {
+  unit = each("Dr.", "CR.", "d.r.", "\u{2013}", "$\u{2014}", "\u{ff0d}")
+  expect NumberConvention.with_unit(unit) fails InvalidUnit { .. }
+  expect NumberConvention.read("-####.##{unit}") is none
+}
+
+test "a unit that only resembles a debit's mark is accepted" {
+  expect NumberConvention.with_unit(each("D", "DB", "IDR", "CRC", "Rs.")).size == 90
 }
 
 fn is_refused(symbol: Str) -> Bool {

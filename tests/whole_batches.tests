@@ -11,7 +11,8 @@ const number_entries: List<Text> = [
   "",
 ]
 
-type Pick = Int where 0 <= it < 143
+// A pick serves for either list. Its bound is a multiple of both sizes, so `drawn` favors no entry.
+type Pick = Int where 0 <= it < date_entries.size * number_entries.size
 type Allowance = Int where 0 <= it <= 3
 
 fn drawn(pool: [Text], picks: [Pick]) -> List<Text> {
