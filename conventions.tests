@@ -202,6 +202,12 @@ test "a batch has one negative style" {
     == ["-5", "-6", "-7", "-"]
 }
 
+test "a plus that means at least is taken for a sign" {
+  found = numbers(["10,000+", "500+", "1,000,000+"])
+  expect shown(found.values()) == ["10000", "500", "1000000"]
+  expect names(found.survivors) == ["#,###.##-"]
+}
+
 test "the dash of a round price isn't a minus" {
   prices: List<Text> = ["12,50", "5,-", "1.250,-"]
   expect numbers(prices).verdict() == :unexplained

@@ -74,6 +74,11 @@ test "a decimal mark needs a digit after it, but none before it" {
   expect number("-####.##", each("5.", "-5.", "", ".", "-", "-.", "+")) fails :wrong_shape
 }
 
+test "a grouping mark out of place is blamed ahead of a missing digit after the decimal mark" {
+  expect number("-#,###.##", "1,25.") fails :misplaced_grouping
+  expect number("-#,###.##", "1,250.") fails :wrong_shape
+}
+
 test "what isn't a plain number is refused" {
   text = each("1.2.3", "1.234,567", "1e3", "1.5e3", "$5", "5%", "NaN", "0x10", "٥")
   expect number("-#,###.##", text) fails :wrong_shape
@@ -121,6 +126,10 @@ test "a decimal mark can directly follow a dollar sign, but not most units" {
   unit = each("kr", "zł", "Kc\u{30c}", "रु", "₹", "S/", "Rs.", "%")
   expect number("-{unit}####.##", each("{unit}.500", "-{unit}.500")) fails :wrong_shape
   expect number("-{unit}####,##", "{unit},50") fails :wrong_shape
+}
+
+test "a mark that may not follow a unit isn't taken for a grouping mark out of place" {
+  expect number("-₹#.###,##", "₹.500") fails :wrong_shape
 }
 
 test "a unit isn't taken for CR or DR, nor they for a unit" {

@@ -57,6 +57,12 @@ test "two units that are both within the allowance stay in dispute" {
   expect found.unit() is none and not found.report().contains("Unit")
 }
 
+test "a ledger that names each section's currency once can settle in just one of them" {
+  found = numbers(["€1.250,00", "2.500", "3.100", "$1,250.00", "80.00", "$300.00"], allowed_bad: 1)
+  expect shown(found.values()) == ["-", "2.5", "3.1", "1250", "80", "300"]
+  expect found.survivors.size == 6 and found.unit() == "$"
+}
+
 test "a few stray currencies among whole amounts are all that's in dispute" {
   strays: List<Text> =
     ["$", "€", "£", "₹", "USD", "EUR", "GBP", "CAD"].flat_map(unit => ["{unit} 500", "500 {unit}"])
@@ -75,6 +81,15 @@ test "the first currency is closest in a column that takes them all in turn" {
   expect found.report().contains("Closest is -$#,###.##, with 150 bad entries:")
 }
 
+test "each candidate's own unit counts in finding the closest" {
+  candidates =
+    ["-$####.##", "-####.##%", "-€####.##", "($####.##)", "(€####.##)"].map(number_pattern)
+  found = numbers(["$1", "€2", "€3", "4%", "5"], 0, candidates)
+  expect found.verdict() == :unexplained
+  expect candidates.map(each => found.bad_entries(each).size) == [3, 4, 2, 3, 2]
+  expect found.closest() == number_pattern("-€####.##")
+}
+
 test "which of CR and DR is negative is for the caller to say" {
   found = numbers(["125,000.00 DR", "300.00 Cr", "45.10", "0.00 DR"])
   expect found.verdict() == :ambiguous and found.rejected.size == 43
@@ -90,8 +105,30 @@ test "an amount can have both a unit and CR or DR" {
   expect names(found.survivors) == ["₹#,##,###.## DR", "₹#,##,###.## CR"]
 }
 
+test "a debit in one entry and a unit in another are both tried" {
+  found = numbers(["5.00 DR", "$6.00"])
+  expect found.verdict() == :ambiguous and found.unit() == "$"
+  expect found.survivors.size == 10 and found.rejected.size == 80
+  expect outcomes(found) == ["disputed", "6"]
+}
+
+test "on a statement that marks only CR, just the CR style keeps debits and credits apart" {
+  found = numbers(["500.00", "20.00 CR", "75.25"])
+  expect found.verdict() == :ambiguous and found.survivors.size == 10 and found.disputed() == [1]
+  (style, credit) = each(("#,###.## CR", "-20"), ("#,###.## DR", "20"))
+  expect shown(numbers(found.batch, 0, [number_pattern(style)]).values())
+    == ["500", credit, "75.25"]
+}
+
 test "neither Dr. nor a dash is read as a sign" {
   expect numbers([each("500.00 Dr.", "\u{2013}5"), "20.00"]).verdict() == :unexplained
+}
+
+test "a unit that means thousands or a debit changes no value, and may be left out" {
+  thousands = numbers(["5k", "300"], candidates: NumberConvention.with_unit("k"))
+  expect shown(thousands.values()) == ["5", "300"] and thousands.survivors.size == 45
+  debits = numbers(["500.00 DB", "20.00"], candidates: NumberConvention.with_unit("DB"))
+  expect shown(debits.values()) == ["500", "20"] and debits.survivors.size == 25
 }
 
 test "percentages aren't scaled" {
@@ -168,6 +205,13 @@ test "the unit comes from the converted entries, and not from the survivors" {
   expect numbers(["$1,250", "980"]).unit() is none
   expect numbers(["5", "6 DR"], candidates: [number_pattern("####.##R DR")]).unit() is none
   expect dates(["25/04/2024"]).unit() is none
+}
+
+test "if survivors agree on a value but not on its unit, the first one's unit counts" {
+  (rupiah, debit) = (number_pattern("-####.##IDR"), number_pattern("####.##I DR"))
+  (candidates, unit) = each(([rupiah, debit], "IDR"), ([debit, rupiah], "I"))
+  found = numbers(["0 IDR"], 0, candidates)
+  expect shown(found.values()) == ["0"] and found.unit() == unit
 }
 
 test "the report spells out what can't be seen in a unit" {

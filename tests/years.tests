@@ -47,6 +47,11 @@ test "a range that's too narrow can leave a wrong convention to settle the batch
   expect shown(dates(["25/12/19"], years: YearRange(2020, 2030)).values()) == ["19 December 2025"]
 }
 
+test "fiscal years are taken for months, even with a range" {
+  expect shown(dates(["2009-10", "2010-11", "2011-12"], years: YearRange(2000, 2030)).values())
+    == ["October 2009", "November 2010", "December 2011"]
+}
+
 test "a year outside the range counts against the allowance" {
   batch: List<Text> = ["2024-03-04", "9999-12-31", "2024-11-30"]
   found = dates(batch, years: YearRange(2024, 2024))
