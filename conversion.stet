@@ -1,6 +1,6 @@
 // Converts the entries on which the survivors agree.
 import ./convention { Convention, is_blank, value_of }
-import ./families { StandIns }
+import ./families { Families }
 import ./year_range { YearRange }
 
 pub type Outcome<Value> =
@@ -40,10 +40,10 @@ pub fn outcomes_of<C: Convention>(
   claim result.size == batch.size
   claim every index, entry in batch { is_outcome_of(result[index], entry, survivors, years) }
 
-  stand_ins = StandIns.new(survivors)
+  families = Families.new(survivors)
   batch.map(entry => {
-    if not stand_ins.cover(entry) { return outcome_of(entry, survivors, years) }
-    outcome = outcome_of(entry, stand_ins.conventions, years)
+    if not families.can_stand_in(entry) { return outcome_of(entry, survivors, years) }
+    outcome = outcome_of(entry, families.all, years)
     prove is_outcome_of(outcome, entry, survivors, years)
     outcome
   })

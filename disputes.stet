@@ -1,6 +1,6 @@
 // Shows how the survivors disagree, and picks the entries that would settle it.
 import ./convention { Convention, value_of }
-import ./families { StandIns, stand_in }
+import ./families { Families, family_of }
 import ./year_range { YearRange }
 
 // One way to read an entry, and the conventions that read it so. They can't read it if the value
@@ -98,7 +98,7 @@ pub fn pick_examples<C: Convention>(
 }
 
 // Leaves out each entry with no unit that tells no more than those before it. The survivors'
-// stand-ins are enough to find those.
+// families are enough to find those.
 fn shortlist<C: Convention>(
   disputed: [Size],
   batch: [Text],
@@ -109,11 +109,11 @@ fn shortlist<C: Convention>(
   claim every index in result { disputed.has(index) }
   claim would_settle(result, disputed, batch, survivors, years)
 
-  stand_ins = StandIns.new(survivors)
-  bare = disputed.filter(index => stand_ins.cover(batch[index]))
-  telling = telling_entries(bare, batch, stand_ins.conventions, years)
-  kept = disputed.filter(index => telling.has(index) or not stand_ins.cover(batch[index]))
-  prove every index in telling { kept.has(index) and stand_ins.cover(batch[index]) }
+  families = Families.new(survivors)
+  bare = disputed.filter(index => families.can_stand_in(batch[index]))
+  telling = telling_entries(bare, batch, families.all, years)
+  kept = disputed.filter(index => telling.has(index) or not families.can_stand_in(batch[index]))
+  prove every index in telling { kept.has(index) and families.can_stand_in(batch[index]) }
   prove every index in disputed { kept.has(index) or bare.has(index) }
   prove every a in survivors {
     every b in survivors {
@@ -121,9 +121,9 @@ fn shortlist<C: Convention>(
     }
   } by {
     prove agree_on(a, b, batch, telling, years)
-    prove agree_on(stand_in(a), stand_in(b), batch, telling, years)
-    prove stand_ins.conventions.has(stand_in(a)) and stand_ins.conventions.has(stand_in(b))
-    prove agree_on(stand_in(a), stand_in(b), batch, bare, years)
+    prove agree_on(family_of(a), family_of(b), batch, telling, years)
+    prove families.all.has(family_of(a)) and families.all.has(family_of(b))
+    prove agree_on(family_of(a), family_of(b), batch, bare, years)
     prove agree_on(a, b, batch, bare, years)
   }
 

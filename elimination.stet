@@ -1,6 +1,6 @@
 // Tries each candidate on a batch, and keeps those that explain it.
-import ./convention { Convention, Flaw, flaw_in, has_unit_of, is_blank }
-import ./families { families_of, family_of, family_value }
+import ./convention { Convention, Flaw, flaw_in, has_unit_of }
+import ./families { Families, Family, family_of }
 import ./year_range { YearRange }
 
 // An entry that a convention can't read. The index is its place in the batch, from 0.
@@ -37,13 +37,13 @@ pub spec fn are_first_bad<C: Convention>(
 }
 
 // Says that an entry is a bad one for a whole family, unless it has a unit.
-spec fn is_bad_for<C: Convention>(family: C?, entry: Str, years: YearRange?) -> Bool {
-  not is_blank(entry) and family_value(family, entry, years) is none
+spec fn is_bad_for<C: Convention>(family: Family<C>, entry: Str, years: YearRange?) -> Bool {
+  flaw_in(family, entry, years) is not none
 }
 
 spec fn is_rightly_cleared<C: Convention>(
   cleared: [Bool],
-  family: C?,
+  family: Family<C>,
   batch: [Text],
   years: YearRange?,
 ) -> Bool {
@@ -54,7 +54,7 @@ spec fn is_rightly_cleared<C: Convention>(
 
 spec fn is_rightly_known<C: Convention>(
   known: [Bool?],
-  family: C?,
+  family: Family<C>,
   batch: [Text],
   years: YearRange?,
 ) -> Bool {
@@ -87,8 +87,8 @@ fn find_uncleared<C: Convention>(
   years: YearRange?,
   edit cleared: [Bool],
 ) -> List<BadEntry> {
-  proved require is_rightly_cleared(cleared, convention.without_unit(), batch, years)
-  claim is_rightly_cleared(cleared, convention.without_unit(), batch, years)
+  proved require is_rightly_cleared(cleared, family_of(convention), batch, years)
+  claim is_rightly_cleared(cleared, family_of(convention), batch, years)
   claim result.size == min(bad_count(convention, batch, years), allowed_bad + 1)
   claim are_first_bad(result, convention, batch, years)
 
@@ -98,14 +98,14 @@ fn find_uncleared<C: Convention>(
       and found.size <= allowed_bad
     invariant are_first_bad(found, convention, batch, years)
       and every bad in found { bad.index < index }
-    invariant is_rightly_cleared(cleared, convention.without_unit(), batch, years)
+    invariant is_rightly_cleared(cleared, family_of(convention), batch, years)
 
     if index < cleared.size and cleared[index] { continue }
     if flaw_in(convention, entry, years) is some(flaw) {
       found.push(BadEntry { index, flaw })
       if found.size > allowed_bad { return found }
     } else if index < cleared.size and not has_unit_of(convention, entry) {
-      prove not is_bad_for(convention.without_unit(), entry, years)
+      prove not is_bad_for(family_of(convention), entry, years)
       cleared[index] = true
     }
   }
@@ -129,14 +129,14 @@ pub fn eliminate<C: Convention>(
   }
 
   var survivors = List<C>(), rejected = List<Rejection<C>>()
-  families = families_of(candidates)
-  var cleared = List.filled_by(families.size, _ => List.filled(batch.size, false))
+  families = Families.new(candidates)
+  var cleared = List.filled_by(families.all.size, _ => List.filled(batch.size, false))
   for convention in candidates {
-    invariant cleared.size == families.size and every family in 0..families.size {
-      is_rightly_cleared(cleared[family], families[family], batch, years)
+    invariant cleared.size == families.all.size and every family in 0..families.all.size {
+      is_rightly_cleared(cleared[family], families.all[family], batch, years)
     }
 
-    bad_entries = if family_of(convention, families) is some(family) {
+    bad_entries = if families.place_of(convention) is some(family) {
       find_uncleared(convention, batch, allowed_bad, years, edit cleared[family])
     } else {
       find_bad_entries(convention, batch, allowed_bad, years)
@@ -157,14 +157,14 @@ pub fn bad_counts<C: Convention>(conventions: [C], batch: [Text], years: YearRan
   claim result.size == conventions.size
   claim every at, each in conventions { result[at] == bad_count(each, batch, years) }
 
-  families = families_of(conventions)
-  var known = List.filled_by(families.size, _ => List<Bool?>.filled(batch.size, none))
+  families = Families.new(conventions)
+  var known = List.filled_by(families.all.size, _ => List<Bool?>.filled(batch.size, none))
   var counts = List<Int>(), has_unit = List<Bool>()
   for at, each in conventions {
     invariant counts.size == at
       and every done in 0..at { counts[done] == bad_count(conventions[done], batch, years) }
-    invariant known.size == families.size and every family in 0..families.size {
-      is_rightly_known(known[family], families[family], batch, years)
+    invariant known.size == families.all.size and every family in 0..families.all.size {
+      is_rightly_known(known[family], families.all[family], batch, years)
     }
 
     invariant at == 0 or has_unit == batch.map(entry => has_unit_of(conventions[at - 1], entry))
@@ -175,7 +175,7 @@ pub fn bad_counts<C: Convention>(conventions: [C], batch: [Text], years: YearRan
     }
 
     counts.push(
-      if family_of(each, families) is some(family) {
+      if families.place_of(each) is some(family) {
         count_in_family(each, batch, years, has_unit, edit known[family])
       } else {
         batch.count(entry => flaw_in(each, entry, years) is not none)
@@ -197,14 +197,14 @@ fn count_in_family<C: Convention>(
 ) -> Int {
   require has_unit.size == batch.size and known.size == batch.size
   proved require every index, entry in batch { has_unit[index] == has_unit_of(convention, entry) }
-  proved require is_rightly_known(known, convention.without_unit(), batch, years)
-  claim is_rightly_known(known, convention.without_unit(), batch, years)
+  proved require is_rightly_known(known, family_of(convention), batch, years)
+  claim is_rightly_known(known, family_of(convention), batch, years)
   claim result == bad_count(convention, batch, years)
 
   var count = 0
   for index, entry in batch {
     invariant count == bad_count(convention, batch[..index], years)
-    invariant is_rightly_known(known, convention.without_unit(), batch, years)
+    invariant is_rightly_known(known, family_of(convention), batch, years)
 
     if not has_unit[index] and known[index] is some(is_bad) {
       count += Int(is_bad)

@@ -1,31 +1,72 @@
-// A family is the conventions that differ only in a unit which may be left out. They all read an
-// entry alike unless one of their units is in it, so such an entry only has to be read once.
-import ./convention { Convention, has_unit_of, value_of }
+// A batch with many units has hundreds of candidates, which would take minutes if each of them read
+// every entry. So they're grouped into families, and an entry with no unit is read once for each
+// family. This only saves time, and changes no answer.
+import ./convention { Convention, Flaw, has_unit_of, value_of }
 import ./year_range { YearRange }
 
-// Names each family in which a convention has a unit, by what's left without that unit. Those
-// whose unit is required are the family none, which reads nothing without one.
-pub fn families_of<C: Convention>(conventions: [C]) -> List<C?> {
-  var families = List<C?>()
-  for each in conventions {
-    if each.unit_symbol() is not none { families.push_unique(each.without_unit()) }
+// The conventions that read alike any entry which doesn't have their units. A family is itself a
+// convention, which reads an entry in that way.
+pub type Family<C: Convention> =
+  | optional_unit(C)  // This convention, which has no unit, and those that add an optional one.
+  | required_unit     // All those with a required unit. Without it, they can read nothing.
+
+pub fn family_of<C: Convention>(convention: C) -> Family<C> {
+  // A convention reads an entry as its family does, unless the entry has its unit. Even then, it
+  // can read whatever its family can.
+  claim every entry: Str {
+    every years: YearRange? {
+      (has_unit_of(convention, entry)
+          or value_of(convention, entry, years) == value_of(result, entry, years))
+        and (value_of(result, entry, years) is none
+          or value_of(convention, entry, years) is not none)
+    }
   }
 
-  families
+  if convention.without_unit() is some(bare) { :optional_unit(bare) } else { :required_unit }
 }
 
-// Returns none if the convention has nothing to share. Dates never do, so they aren't even copied.
-pub fn family_of<C: Convention>(convention: C, families: [C?]) -> Size? {
-  claim if result is some(at) {
-    at < families.size and families[at] == convention.without_unit()
+pub Family<C: Convention> is Convention {
+  Value = C.Value
+
+  fn parse(self, text: Str) -> C.Value fails Flaw {
+    :optional_unit(bare) = self else fail Flaw.wrong_shape
+    bare.parse(text)
   }
 
-  if families.is_empty() { none } else { families.find(convention.without_unit()) }
+  fn place_within(take value: C.Value, years: YearRange) -> C.Value fails Flaw {
+    C.place_within(value, years)
+  }
 }
 
-// How a family reads an entry that has none of its units.
-pub spec fn family_value<C: Convention>(family: C?, entry: Str, years: YearRange?) -> C.Value? {
-  value_of(try family, entry, years)
+Family<C: Convention> is Shown {
+  fn text(self) -> Text {
+    if self is :optional_unit(bare) { "{bare}" } else { "a required unit" }
+  }
+}
+
+// The families of some conventions, and all of their units.
+pub type Families<C: Convention> { pub readonly all: List<Family<C>>, units: List<Text> }
+
+// If none of the conventions has a unit, as with dates, there's nothing to share and no family.
+pub fn Families.new(conventions: [C]) -> Families<C> {
+  claim every entry: Str {
+    if result.can_stand_in(entry) {
+      every each in conventions {
+        result.all.has(family_of(each)) and not has_unit_of(each, entry)
+      }
+    }
+  }
+
+  claim every family in result.all {
+    any each in conventions { family_of(each) == family }
+  }
+
+  units = units_of(conventions)
+  if units.is_empty() { return Families { all: [], units } }
+
+  var all = List<Family<C>>()
+  for each in conventions { all.push_unique(family_of(each)) }
+  Families { all, units }
 }
 
 fn units_of<C: Convention>(conventions: [C]) -> List<Text> {
@@ -41,30 +82,15 @@ fn units_of<C: Convention>(conventions: [C]) -> List<Text> {
   units
 }
 
-// Fewer conventions that can stand in for some others, on any entry that has none of their units.
-pub type StandIns<C: Convention> { units: List<Text>, pub readonly conventions: List<C> }
-
-pub fn StandIns.new(conventions: [C]) -> StandIns<C> {
-  claim every entry: Str {
-    every years: YearRange? {
-      if result.cover(entry) {
-        every each in conventions {
-          value_of(each, entry, years) == value_of(stand_in(each), entry, years)
-        }
-      }
-    }
-  }
-
-  claim every each in conventions { result.conventions.has(stand_in(each)) }
-  claim every bare in result.conventions {
-    any each in conventions { stand_in(each) == bare }
-  }
-
-  var bare = List<C>()
-  for each in conventions { bare.push_unique(stand_in(each)) }
-  StandIns { units: units_of(conventions), conventions: bare }
+// Says that the families can read an entry in place of their members, since it has no unit of
+// theirs.
+pub fn Families.can_stand_in(self, entry: Str) -> Bool {
+  not @all.is_empty() and @units.all(unit => not entry.contains(unit))
 }
 
-pub fn stand_in<C: Convention>(convention: C) -> C { convention.without_unit() else convention }
+// Returns the place in `all` of a convention's family, or none if there's nothing to share.
+pub fn Families.place_of(self, convention: C) -> Size? {
+  claim if result is some(at) { at < @all.size and @all[at] == family_of(convention) }
 
-pub fn StandIns.cover(self, entry: Str) -> Bool { @units.all(unit => not entry.contains(unit)) }
+  if @all.is_empty() { none } else { @all.find(family_of(convention)) }
+}
