@@ -3,6 +3,7 @@
 
 pub module
 
+import ./bad_entries
 import ./convention
 import ./conversion
 import ./date_conventions
@@ -40,7 +41,7 @@ pub type Unsettled = findings.Unsettled
 pub type Outcome<Value> = conversion.Outcome<Value>
 pub type Reading<C: Convention> = disputes.Reading<C>
 pub type Rejection<C: Convention> = elimination.Rejection<C>
-pub type BadEntry = elimination.BadEntry
+pub type BadEntry = bad_entries.BadEntry
 
 // Works out how a batch writes its dates. A candidate survives if it can read all but `allowed_bad`
 // of the entries that aren't blank. With `years`, it can't read a date outside them, and a

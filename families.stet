@@ -45,7 +45,7 @@ Family<C: Convention> is Shown {
 }
 
 // The families of some conventions, and all of their units.
-pub type Families<C: Convention> { pub readonly all: List<Family<C>>, units: List<Text> }
+pub type Families<C: Convention> { pub readonly all: List<Family<C>>, units: List<Str> }
 
 // If none of the conventions has a unit, as with dates, there's nothing to share and no family.
 pub fn Families.new(conventions: [C]) -> Families<C> {
@@ -69,12 +69,12 @@ pub fn Families.new(conventions: [C]) -> Families<C> {
   Families { all, units }
 }
 
-fn units_of<C: Convention>(conventions: [C]) -> List<Text> {
+fn units_of<C: Convention>(conventions: [C]) -> List<Str> {
   claim every each in conventions {
     if each.unit_symbol() is some(symbol) { result.has(symbol) }
   }
 
-  var units = List<Text>()
+  var units = List<Str>()
   for each in conventions {
     if each.unit_symbol() is some(symbol) { units.push_unique(symbol) }
   }

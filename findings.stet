@@ -3,12 +3,12 @@
 part report
 
 import unicode
+import ./bad_entries { BadEntry, are_bad, are_first_bad, bad_count, find_bad_entries }
 import ./convention { Convention, is_blank, value_of }
 import ./conversion { Outcome, disagree_on, is_outcome_of, outcomes_of }
 import ./disputes { Reading, agree_on, are_readings_of, pick_examples, readings_of }
-import ./elimination {
-  BadEntry, Rejection, are_bad, are_first_bad, bad_count, bad_counts, eliminate, find_bad_entries,
-}
+import ./elimination { Rejection, eliminate }
+import ./family_memo { bad_counts }
 import ./year_range { YearRange }
 
 pub type Findings<C: Convention> {

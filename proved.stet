@@ -2,12 +2,12 @@
 // for its proofs.
 import time
 import unicode
+import ./bad_entries { bad_count }
 import ./convention { Convention, flaw_in, is_blank, value_of }
 import ./conventions {
   DateConvention, DateValue, NumberConvention, Outcome, YearRange, dates, numbers,
 }
 import ./date_conventions { could_fall_in, is_inside, is_placed, means }
-import ./elimination { bad_count }
 import ./number_candidates { candidates_for }
 import ./number_conventions {
   is_fraction, is_signed_by_cr_or_dr, is_zero, opposite, opposites_agree_only_on_zero,
