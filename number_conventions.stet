@@ -5,6 +5,7 @@ part number_grammar, proofs/optional_units
 import decimal { Unbounded }
 import unicode
 import ./convention { Convention, Flaw, has_unit_of, value_of }
+import ./cr_and_dr { strip_ending }
 import ./units { InvalidUnit, Unit, markings_of, strip_unit }
 import ./year_range { YearRange }
 
@@ -274,8 +275,8 @@ fn split_sign(text: Str, style: NegativeStyle) -> (Str, Str) {
     :leading_minus => text.strip_prefix("-") else text.strip_prefix(true_minus)
     :trailing_minus => text.strip_suffix("-") else text.strip_suffix(true_minus)
     :parentheses => text.strip_prefix("(")?.strip_suffix(")")
-    :trailing_dr => strip_word(text, "DR")
-    :trailing_cr => strip_word(text, "CR")
+    :trailing_dr => strip_ending(text, :dr)
+    :trailing_cr => strip_ending(text, :cr)
   }
 
   if negated is some(rest) { return ("-", rest) }
@@ -283,19 +284,11 @@ fn split_sign(text: Str, style: NegativeStyle) -> (Str, Str) {
   positive = match style {
     :leading_minus | :parentheses => none
     :trailing_minus => text.strip_suffix("+")
-    :trailing_dr => strip_word(text, "CR")
-    :trailing_cr => strip_word(text, "DR")
+    :trailing_dr => strip_ending(text, :cr)
+    :trailing_cr => strip_ending(text, :dr)
   }
 
   ("", positive else text.trim_prefix("+"))
-}
-
-// Like `strip_suffix`, but in any letter case.
-fn strip_word(text: Str, word: Str) -> Str? {
-  from text
-
-  ending = text.last_bytes(word.size)
-  if ending.bytes.equals_no_case_ascii(word) { text.strip_suffix(ending) } else { none }
 }
 
 // Copies the digits before the decimal mark, and checks how they're grouped. A number may leave out

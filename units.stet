@@ -1,5 +1,6 @@
 // What a number may have beside its digits, such as $, kr or %.
 import unicode
+import ./cr_and_dr { as_cr_or_dr, strip_from_either_end }
 
 pub type Side = before | after
 
@@ -16,7 +17,7 @@ InvalidUnit is Shown {
 
 pub fn Unit.new(symbol: Str, side: Side) -> Unit fails InvalidUnit {
   if symbol.is_empty()
-      or is_cr_or_dr(symbol.replace(".", ""))
+      or as_cr_or_dr(symbol.replace(".", "")) is not none
       or symbol.starts_with(".")
       or symbol.chars.any(c => is_reserved(c) or is_dash(c)) {
     fail InvalidUnit { symbol }
@@ -24,8 +25,6 @@ pub fn Unit.new(symbol: Str, side: Side) -> Unit fails InvalidUnit {
 
   Unit { symbol, side }
 }
-
-fn is_cr_or_dr(text: Str) -> Bool { text.bytes is ['C' | 'c' | 'D' | 'd', 'R' | 'r'] }
 
 fn is_reserved(c: Char) -> Bool {
   c.is_space()
@@ -75,7 +74,7 @@ pub fn markings_of(text: Str) -> Markings? {
   before = unicode.trim_where(lead, c => is_reserved(c) or c == '.')
   tail =
     unicode.trim_where(unicode.split_suffix_where(text, c => c is not '0'..='9').1, is_reserved)
-  unsigned = strip_cr_or_dr(tail)
+  unsigned = strip_from_either_end(tail)
   after = unicode.trim(unsigned else tail)
   has_cr_or_dr = unsigned is not none
 
@@ -91,11 +90,4 @@ pub fn markings_of(text: Str) -> Markings? {
   }
 
   Markings { unit, has_cr_or_dr }
-}
-
-// Takes CR or DR off either end of the text.
-fn strip_cr_or_dr(text: Str) -> Str? {
-  (start, end) = (text.first_bytes(2), text.last_bytes(2))
-  if is_cr_or_dr(end) { return text.strip_suffix(end) }
-  if is_cr_or_dr(start) { text.strip_prefix(start) } else { none }
 }
