@@ -1,7 +1,8 @@
 // Chooses the candidates for a batch of numbers, when the caller passes none.
 import ./convention { flaw_in }
+import ./markings { markings_of }
 import ./number_conventions { NumberConvention, conventions_with, opposite }
-import ./units { Unit, markings_of }
+import ./units { Unit }
 
 // The usual conventions, then those with CR and DR if a number has one, and then all of these again
 // for each known unit that a number has.

@@ -6,7 +6,8 @@ import decimal { Unbounded }
 import unicode
 import ./convention { Convention, Flaw, has_unit_of, value_of }
 import ./cr_and_dr { strip_ending }
-import ./units { InvalidUnit, Unit, markings_of, strip_unit }
+import ./markings { markings_of }
+import ./units { InvalidUnit, Unit, strip_unit }
 import ./year_range { YearRange }
 
 pub table DecimalMark | mark: Str {

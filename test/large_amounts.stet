@@ -20,6 +20,11 @@ fn main() {
     :unexplained,
     () => conventions.numbers(List.filled_by(entries, n => "₹.{n}")),
   )
+  check(
+    "round prices",
+    :unexplained,
+    () => conventions.numbers(List.filled_by(entries, n => "€ {n},-")),
+  )
   check("one long amount", :ambiguous, () => conventions.numbers([
     "1{",000".repeat(entries)}{" ".repeat(entries)}USD DR",
   ]))
