@@ -1,7 +1,7 @@
 // Chooses the candidates for a batch of numbers, when the caller passes none.
 import ./convention { flaw_in }
 import ./markings { markings_of }
-import ./number_conventions { NumberConvention, conventions_with, opposite }
+import ./number_conventions { NumberConvention, all_with, opposite, usual_with }
 import ./units { Unit }
 
 // The usual conventions, then those with CR and DR if a number has one, and then all of these again
@@ -20,9 +20,9 @@ pub fn candidates_for(batch: [Text]) -> List<NumberConvention> {
     }
   }
 
-  seen_units.flat_map(unit => conventions_with(unit, has_cr_or_dr))
+  seen_units.flat_map(unit => if has_cr_or_dr { all_with(unit) } else { usual_with(unit) })
 }
 
 fn is_number_with(unit: Unit?, entry: Str) -> Bool {
-  conventions_with(unit).any(each => flaw_in(each, entry) is none)
+  all_with(unit).any(each => flaw_in(each, entry) is none)
 }

@@ -66,7 +66,7 @@ pub NumberConvention is FromText {
     after = (try text.cut_last('#').1).cut_in(ascii_set("-) ")).0
     symbol = before + after
     conventions = if symbol.is_empty() {
-      conventions_with(none)
+      all_with(none)
     } else {
       NumberConvention.with_unit(symbol) catch _ { return none }
     }

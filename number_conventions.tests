@@ -97,7 +97,7 @@ test "no digit is lost from a long number" {
 
 test "every convention is read back from its pattern" {
   expect NumberConvention.usual().size == 27
-  for convention in conventions_with(none) { expect number_pattern("{convention}") == convention }
+  for convention in all_with(none) { expect number_pattern("{convention}") == convention }
   expect NumberConvention.read("-#,###,##") is none
 }
 
@@ -201,7 +201,7 @@ test "a number that's written in a convention is read back" (
 ) {
   digits = if fraction is some(n) { n.zero_pad(3) } else { "" }
   expected = Unbounded.read("{if is_negative { "-" } else { "" }}{whole}.{digits}0")
-  for convention in conventions_with(none) {
+  for convention in all_with(none) {
     var text = grouped("{whole}", convention.grouping)
     if fraction is not none {
       text.add("{if convention.decimal_mark is :point { "." } else { "," }}{digits}")

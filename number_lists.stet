@@ -2,33 +2,35 @@
 
 part of number_conventions
 
-const usual_styles: List<NegativeStyle> = [:leading_minus, :trailing_minus, :parentheses]
-
 // The 27 conventions that have no unit, CR or DR.
 pub fn NumberConvention.usual() -> List<NumberConvention> {
   claim every each: NumberConvention {
     result.has(each) == (each.unit is none and each.negative is not :trailing_dr | :trailing_cr)
   }
 
-  in_styles(usual_styles, none)
+  usual_with(none)
 }
 
 // The 90 conventions that have this unit: the 45 with it before the digits, and then after. It
 // fails for a unit that could be taken for a part of a number, such as m2 or dr.
 pub fn NumberConvention.with_unit(symbol: Str) -> List<NumberConvention> fails InvalidUnit {
-  conventions_with(Unit.new(symbol, :before)) + conventions_with(Unit.new(symbol, :after))
+  all_with(Unit.new(symbol, :before)) + all_with(Unit.new(symbol, :after))
 }
 
-// The 45 conventions that have this unit, or just the first 27.
-pub fn conventions_with(unit: Unit?, with_cr_and_dr: Bool = true) -> List<NumberConvention> {
+// The 27 conventions that have this unit, and a minus or parentheses for a negative.
+pub fn usual_with(unit: Unit?) -> List<NumberConvention> {
   claim every each: NumberConvention {
-    result.has(each)
-      == (each.unit == unit
-        and (with_cr_and_dr or each.negative is not :trailing_dr | :trailing_cr))
+    result.has(each) == (each.unit == unit and each.negative is not :trailing_dr | :trailing_cr)
   }
 
-  usual = in_styles(usual_styles, unit)
-  if with_cr_and_dr { usual + in_styles([:trailing_dr, :trailing_cr], unit) } else { usual }
+  in_styles([:leading_minus, :trailing_minus, :parentheses], unit)
+}
+
+// All 45 conventions that have this unit: the usual 27, and then the 18 with CR and DR.
+pub fn all_with(unit: Unit?) -> List<NumberConvention> {
+  claim every each: NumberConvention { result.has(each) == (each.unit == unit) }
+
+  usual_with(unit) + in_styles([:trailing_dr, :trailing_cr], unit)
 }
 
 // Each of the nine pairs of marks, in each of these styles.
