@@ -99,9 +99,9 @@ fn plain_text(convention: NumberConvention, text: Str, layout: Layout) -> Text f
   claim if succeeds { result.bytes == plain_form(convention, text, layout) }
 
   (sign, digits) = split_amount(convention, text, layout) else fail Flaw.wrong_shape
+  if digits.is_empty() { fail Flaw.wrong_shape }
   (whole, after_mark) = digits.cut_text(convention.decimal_mark.mark)
   fraction = after_mark else ""
-  if whole.is_empty() and fraction.is_empty() { fail Flaw.wrong_shape }
   if not fraction.bytes.all(byte => byte.is_digit()) { fail Flaw.wrong_shape }
 
   var plain: Text = sign
@@ -109,7 +109,8 @@ fn plain_text(convention: NumberConvention, text: Str, layout: Layout) -> Text f
   add_whole_digits(edit plain, whole, convention.grouping)
   if after_mark is none { return plain }
 
-  // 5,- is a round price and not minus five, and a stray "5," mustn't make 1,250 small.
+  // 5,- is a round price and not minus five, and a stray "5," mustn't make 1,250 small. This waits
+  // until the grouping has been checked, so that "1,25." is said to have a mark out of place.
   if fraction.is_empty() { fail Flaw.wrong_shape }
   prove plain.size + 1 + fraction.size <= text.size
   plain.push('.')
