@@ -1,6 +1,6 @@
 // Chooses the candidates for a batch of numbers, when the caller passes none.
 import ./convention { flaw_in }
-import ./markings { markings_of }
+import ./markings { Markings, markings_of }
 import ./number_conventions { NumberConvention, all_with, opposite, usual_with }
 import ./units { Unit }
 
@@ -14,15 +14,15 @@ pub fn candidates_for(batch: [Text]) -> List<NumberConvention> {
   for entry in batch {
     markings = markings_of(entry) else continue
     is_new = not seen_units.has(markings.unit) or (markings.has_cr_or_dr and not has_cr_or_dr)
-    if is_new and is_number_with(markings.unit, entry) {
+    if is_new and conventions_for(markings).any(each => flaw_in(each, entry) is none) {
       seen_units.push_unique(markings.unit)
       has_cr_or_dr = has_cr_or_dr or markings.has_cr_or_dr
     }
   }
 
-  seen_units.flat_map(unit => if has_cr_or_dr { all_with(unit) } else { usual_with(unit) })
+  seen_units.flat_map(unit => conventions_for(Markings { unit, has_cr_or_dr }))
 }
 
-fn is_number_with(unit: Unit?, entry: Str) -> Bool {
-  all_with(unit).any(each => flaw_in(each, entry) is none)
+fn conventions_for(markings: Markings) -> List<NumberConvention> {
+  if markings.has_cr_or_dr { all_with(markings.unit) } else { usual_with(markings.unit) }
 }
