@@ -1,6 +1,7 @@
 // The ways to write a number, and the patterns that name them.
 
-part number_lists, number_reader, number_grammar, proofs/optional_units
+part number_lists, number_reader, number_grammar
+part proofs/opposite_signs, proofs/optional_units, proofs/reading_numbers
 
 import decimal { Unbounded }
 import unicode

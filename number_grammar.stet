@@ -1,5 +1,8 @@
 // What it means for text to be a number. The reader is proved against this, so the signs, the marks
 // and the groups are stated again here, and mustn't be taken from the reader's tables.
+//
+// First comes which texts are numbers, then what value each has, and last the terms that
+// proved.stet uses. The lemmas about all of this are in proofs/.
 
 part of number_conventions
 
@@ -18,24 +21,33 @@ spec fn is_number(convention: NumberConvention, text: Str, layout: Layout) -> Bo
     and every byte in (fraction else "") { '0' <= byte <= '9' }
 }
 
-// The number with every one of its digits, in order, and with no mark but a minus and a point.
-spec fn plain_form(convention: NumberConvention, text: Str, layout: Layout) -> [u8] {
-  (whole, fraction) = sides_of(convention, text, layout)
-  sign: [u8] = if has_minus(convention, text, layout) { ['-'] } else { [] }
-  sign + digits_in(whole.chars.remaining()) + point_and(fraction else "")
+// A whole part has no grouping marks, or else it has one before its last three digits and at even
+// steps from there, and doesn't begin with a lone zero.
+spec fn is_whole_part(chars: [Char], grouping: Grouping) -> Bool {
+  (every c in chars { c is '0'..='9' })
+    or (chars.size >= 5
+      and ends_at_mark(chars[..chars.size - 3], grouping)
+      and (every at in chars.size - 3..chars.size { chars[at] is '0'..='9' })
+      and (chars[0] != '0' or chars[1] is '0'..='9'))
 }
 
-spec fn point_and(fraction: [u8]) -> [u8] {
-  if fraction.size == 0 { [] } else { ['.'] + fraction }
+// Says that these are whole groups, each with the mark that follows it. The first may be short.
+spec fn ends_at_mark(chars: [Char], grouping: Grouping) -> Bool {
+  chars.size >= 2 and chars[0] is '0'..='9' and every at, c in chars {
+    from_end = chars.size - 1 - at
+    is_place_of_mark = if grouping is :indian { from_end % 3 == 0 } else { from_end % 4 == 0 }
+    if is_place_of_mark { is_mark_of(grouping, c) } else { c is '0'..='9' }
+  }
 }
 
-// Says that the decimal library reads a plain form as this value.
-spec fn is_value_of(value: Unbounded, form: [u8]) -> Bool {
-  any plain: Text { plain.bytes == form and Unbounded.read(plain) == value }
-}
-
-spec fn digits_in(chars: [Char]) -> [u8] {
-  chars.filter(c => c is '0'..='9').map(c => u8.wrap(Int(c)))
+spec fn is_mark_of(grouping: Grouping, c: Char) -> Bool {
+  match grouping {
+    :ungrouped => false
+    :comma | :indian => c == ','
+    :point => c == '.'
+    :space => c is ' ' | '\u{a0}' | '\u{2009}' | '\u{202f}'
+    :apostrophe => c is '\'' | '\u{2019}'
+  }
 }
 
 // What's before the first decimal mark, and what's after it if there is one.
@@ -58,15 +70,6 @@ spec fn bare_digits(convention: NumberConvention, text: Str, layout: Layout) -> 
 // Says that a unit has a sign for cents, or for parts of a hundred, a thousand or ten thousand.
 pub spec fn is_fraction(symbol: Str) -> Bool {
   any c in symbol.chars { c is '%' | '％' | '\u{66a}' | '‰' | '‱' | '¢' }
-}
-
-spec fn has_minus(convention: NumberConvention, text: Str, layout: Layout) -> Bool {
-  without_minus(signed_part(convention, text, layout), convention.negative) is not none
-}
-
-// The part of the text that has the sign at its ends.
-spec fn signed_part(convention: NumberConvention, text: Str, layout: Layout) -> Str {
-  if layout is :unit_outside { without_unit(text, convention.unit) else text } else { text }
 }
 
 // Returns none unless the text has the unit on its side. A mark can directly follow only $, £ or €.
@@ -109,6 +112,35 @@ spec fn without_dr(text: Str) -> Str? {
   if ending.bytes is ['D' | 'd', 'R' | 'r'] { text.strip_suffix(ending) } else { none }
 }
 
+// The number with every one of its digits, in order, and with no mark but a minus and a point.
+spec fn plain_form(convention: NumberConvention, text: Str, layout: Layout) -> [u8] {
+  (whole, fraction) = sides_of(convention, text, layout)
+  sign: [u8] = if has_minus(convention, text, layout) { ['-'] } else { [] }
+  sign + digits_in(whole.chars.remaining()) + point_and(fraction else "")
+}
+
+spec fn point_and(fraction: [u8]) -> [u8] {
+  if fraction.size == 0 { [] } else { ['.'] + fraction }
+}
+
+// Says that the decimal library reads a plain form as this value.
+spec fn is_value_of(value: Unbounded, form: [u8]) -> Bool {
+  any plain: Text { plain.bytes == form and Unbounded.read(plain) == value }
+}
+
+spec fn digits_in(chars: [Char]) -> [u8] {
+  chars.filter(c => c is '0'..='9').map(c => u8.wrap(Int(c)))
+}
+
+spec fn has_minus(convention: NumberConvention, text: Str, layout: Layout) -> Bool {
+  without_minus(signed_part(convention, text, layout), convention.negative) is not none
+}
+
+// The part of the text that has the sign at its ends.
+spec fn signed_part(convention: NumberConvention, text: Str, layout: Layout) -> Str {
+  if layout is :unit_outside { without_unit(text, convention.unit) else text } else { text }
+}
+
 // The unit that's written in a number, or none if it has just a sign and digits.
 pub spec fn written_unit(convention: NumberConvention, text: Str) -> Text? {
   if layout_of(convention, text) is some(:unit_outside | :unit_inside) {
@@ -139,129 +171,5 @@ pub spec fn opposite(convention: NumberConvention) -> NumberConvention {
 pub spec fn is_zero(value: Unbounded) -> Bool {
   any plain: Text {
     Unbounded.read(plain) == value and is_value_of(value, ['-'] + plain.bytes)
-  }
-}
-
-proof fn unchanged_by_minus(value: Unbounded, form: [u8], negated: [u8]) {
-  require negated == ['-'] + form and is_value_of(value, form) and is_value_of(value, negated)
-  claim is_zero(value)
-}
-
-pub proof fn opposites_read_the_same_texts(convention: NumberConvention, text: Str) {
-  claim every layout: Layout {
-    sides_of(opposite(convention), text, layout) == sides_of(convention, text, layout)
-  }
-
-  claim layout_of(opposite(convention), text) == layout_of(convention, text)
-}
-
-pub proof fn opposites_agree_only_on_zero(
-  convention: NumberConvention,
-  text: Str,
-  value: Unbounded,
-) {
-  require is_signed_by_cr_or_dr(convention, text)
-  require convention.parse(text) == value and opposite(convention).parse(text) == value
-
-  claim is_zero(value)
-
-  opposites_read_the_same_texts(convention, text)
-  if layout_of(convention, text) is some(layout) {
-    prove has_minus(opposite(convention), text, layout) != has_minus(convention, text, layout)
-    spec own = plain_form(convention, text, layout)
-    spec other = plain_form(opposite(convention), text, layout)
-    if has_minus(convention, text, layout) {
-      unchanged_by_minus(value, other, own)
-    } else {
-      unchanged_by_minus(value, own, other)
-    }
-  }
-}
-
-// A whole part has no grouping marks, or else it has one before its last three digits and at even
-// steps from there, and doesn't begin with a lone zero.
-spec fn is_whole_part(chars: [Char], grouping: Grouping) -> Bool {
-  (every c in chars { c is '0'..='9' })
-    or (chars.size >= 5
-      and ends_at_mark(chars[..chars.size - 3], grouping)
-      and (every at in chars.size - 3..chars.size { chars[at] is '0'..='9' })
-      and (chars[0] != '0' or chars[1] is '0'..='9'))
-}
-
-// Says that these are whole groups, each with the mark that follows it. The first may be short.
-spec fn ends_at_mark(chars: [Char], grouping: Grouping) -> Bool {
-  chars.size >= 2 and chars[0] is '0'..='9' and every at, c in chars {
-    from_end = chars.size - 1 - at
-    is_place_of_mark = if grouping is :indian { from_end % 3 == 0 } else { from_end % 4 == 0 }
-    if is_place_of_mark { is_mark_of(grouping, c) } else { c is '0'..='9' }
-  }
-}
-
-spec fn is_mark_of(grouping: Grouping, c: Char) -> Bool {
-  match grouping {
-    :ungrouped => false
-    :comma | :indian => c == ','
-    :point => c == '.'
-    :space => c is ' ' | '\u{a0}' | '\u{2009}' | '\u{202f}'
-    :apostrophe => c is '\'' | '\u{2019}'
-  }
-}
-
-// In a good whole part, the digits just before a mark are a full group, or else the first group.
-proof fn group_fits(chars: [Char], grouping: Grouping, mark_at: Int, digits: Int) {
-  spec start = mark_at - digits
-  spec size = if grouping is :indian { 2 } else { 3 }
-
-  require 0 <= digits <= mark_at < chars.size and chars[mark_at] is not '0'..='9'
-  require every at in start..mark_at { chars[at] is '0'..='9' }
-  require start == 0 or chars[start - 1] is not '0'..='9'
-
-  claim if is_whole_part(chars, grouping) { digits == size or (start == 0 and 1 <= digits <= size) }
-
-  if is_whole_part(chars, grouping) {
-    spec groups = chars[..chars.size - 3]
-    prove if mark_at > size { groups[mark_at - size - 1] is not '0'..='9' }
-  }
-}
-
-// The decimal library takes a plain form for the same sign and digits, with no exponent.
-proof fn plain_form_is_read(convention: NumberConvention, text: Str, layout: Layout, plain: Str) {
-  spec whole = digits_in(sides_of(convention, text, layout).0.chars.remaining())
-  spec fraction = sides_of(convention, text, layout).1 else ""
-  spec is_negative = has_minus(convention, text, layout)
-
-  require is_number(convention, text, layout)
-    and plain.bytes == plain_form(convention, text, layout)
-
-  claim decimal.split(plain) is some(parts)
-    and parts.is_negative == is_negative
-    and parts.whole == whole
-    and parts.fraction == fraction
-    and parts.exponent == 0
-
-  spec chars = sides_of(convention, text, layout).0.chars.remaining()
-  prove if chars.size > 0 { chars[0] is '0'..='9' and whole.size > 0 }
-  splits(plain, if is_negative { ['-'] } else { [] }, whole, fraction)
-}
-
-proof fn splits(plain: Str, sign: [u8], whole: [u8], fraction: [u8]) {
-  require sign.size == 0 or sign == ['-']
-  require every byte in whole { '0' <= byte <= '9' }
-  require every byte in fraction { '0' <= byte <= '9' }
-  require whole.size + fraction.size > 0 and plain.bytes == sign + whole + point_and(fraction)
-  claim decimal.split(plain) is some(parts)
-    and parts.is_negative == (sign.size == 1)
-    and parts.whole == whole
-    and parts.fraction == fraction
-    and parts.exponent == 0
-
-  spec point = sign.size + whole.size
-  prove every at in 0..whole.size { plain[sign.size + at] == whole[at] }
-  prove if fraction.size > 0 { plain[point] == '.' }
-  prove every at in sign.size..point { '0' <= plain[at] <= '9' }
-  prove every at in point + 1..plain.size { '0' <= plain[at] <= '9' }
-  prove plain.bytes.skip(sign.size, ascii_set("0123456789")) == point
-  prove if fraction.size > 0 {
-    plain.bytes.skip(point + 1, ascii_set("0123456789")) == plain.size
   }
 }
