@@ -50,25 +50,25 @@ spec fn is_mark_of(grouping: Grouping, c: Char) -> Bool {
   }
 }
 
-// What's before the first decimal mark, and what's after it if there is one.
+// Splits a number at its first decimal mark, into the whole part and any fraction.
 spec fn sides_of(convention: NumberConvention, text: Str, layout: Layout) -> (Str, Str?) {
   digits = bare_digits(convention, text, layout) else return ("", none)
   digits.cut_text(if convention.decimal_mark is :point { "." } else { "," })
 }
 
-// What's left without the sign and the unit. A unit that's a fraction can't be left out.
+// What's left without the sign and the unit. A required unit can't be left out.
 spec fn bare_digits(convention: NumberConvention, text: Str, layout: Layout) -> Str? {
   (style, unit) = (convention.negative, convention.unit)
   match layout {
     :unit_outside => unicode.trim(without_sign(try without_unit(text, unit), style))
     :unit_inside => without_unit(unicode.trim(without_sign(text, style)), unit)
-    :no_unit if unit is some(needed) and is_fraction(needed.symbol) => none
+    :no_unit if unit is some(own) and is_required_unit(own.symbol) => none
     :no_unit => unicode.trim(without_sign(text, style))
   }
 }
 
-// Says that a unit has a sign for cents, or for parts of a hundred, a thousand or ten thousand.
-pub spec fn is_fraction(symbol: Str) -> Bool {
+// A unit is required if it has a sign for cents, percent, per mille or per ten thousand.
+pub spec fn is_required_unit(symbol: Str) -> Bool {
   any c in symbol.chars { c is '%' | '％' | '\u{66a}' | '‰' | '‱' | '¢' }
 }
 

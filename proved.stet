@@ -10,7 +10,7 @@ import ./conventions {
 import ./date_conventions { could_fall_in, is_inside, is_placed, means }
 import ./number_candidates { candidates_for }
 import ./number_conventions {
-  is_fraction, is_signed_by_cr_or_dr, is_zero, opposite, opposites_agree_only_on_zero,
+  is_required_unit, is_signed_by_cr_or_dr, is_zero, opposite, opposites_agree_only_on_zero,
   opposites_read_the_same_texts, written_unit,
 }
 
@@ -273,15 +273,15 @@ pub proof fn no_unit_is_invented(
   }
 }
 
-// Dollars never hide among the cents. If a survivor's unit is a fraction, such as ¢ or %, then it's
+// Dollars never hide among the cents. If a survivor's unit is required, as ¢ and % are, then it's
 // written in every converted entry.
-pub proof fn no_fraction_is_assumed(
+pub proof fn no_required_unit_is_assumed(
   batch: List<Text>,
   allowed_bad: Size,
   candidates: [NumberConvention]?,
   survivor: NumberConvention,
 ) {
-  require survivor.unit is some(unit) and is_fraction(unit.symbol)
+  require survivor.unit is some(unit) and is_required_unit(unit.symbol)
 
   claim if numbers(batch, allowed_bad, candidates) returns found {
     every index, outcome in found.outcomes {

@@ -6,30 +6,35 @@ part of number_conventions
 // bad. One that can't be left out makes every entry bad that doesn't have it.
 proof fn unit_matters_only_where_written(convention: NumberConvention) {
   spec bare = NumberConvention { ..convention, unit: none }
-  spec is_needed = convention.unit is some(unit) and is_fraction(unit.symbol)
+  spec is_required = convention.unit is some(unit) and is_required_unit(unit.symbol)
 
   claim every entry: Str {
     every years: YearRange? {
-      bare_value = if is_needed { none } else { value_of(bare, entry, years) }
+      bare_value = if is_required { none } else { value_of(bare, entry, years) }
       (has_unit_of(convention, entry) or value_of(convention, entry, years) == bare_value)
         and (bare_value is none or value_of(convention, entry, years) is not none)
     }
   } by {
-    holds_for_entry(convention, entry, years)
+    unit_matters_only_if_in_entry(convention, entry, years)
   }
 }
 
-proof fn holds_for_entry(convention: NumberConvention, entry: Str, years: YearRange?) {
+// The same, for one entry.
+proof fn unit_matters_only_if_in_entry(
+  convention: NumberConvention,
+  entry: Str,
+  years: YearRange?,
+) {
   spec bare = NumberConvention { ..convention, unit: none }
   spec text = unicode.trim(entry)
-  spec is_needed = convention.unit is some(unit) and is_fraction(unit.symbol)
+  spec is_required = convention.unit is some(unit) and is_required_unit(unit.symbol)
 
   claim if not has_unit_of(convention, entry) {
     value_of(convention, entry, years)
-      == if is_needed { none } else { value_of(bare, entry, years) }
+      == if is_required { none } else { value_of(bare, entry, years) }
   }
 
-  claim if not is_needed and value_of(bare, entry, years) is not none {
+  claim if not is_required and value_of(bare, entry, years) is not none {
     value_of(convention, entry, years) is not none
   }
 
@@ -39,7 +44,7 @@ proof fn holds_for_entry(convention: NumberConvention, entry: Str, years: YearRa
   }
 
   prove layout_of(bare, text) is none | some(:no_unit)
-  if not is_needed {
+  if not is_required {
     prove sides_of(convention, text, :no_unit) == sides_of(bare, text, :no_unit)
     prove is_number(convention, text, :no_unit) == is_number(bare, text, :no_unit)
     prove plain_form(convention, text, :no_unit) == plain_form(bare, text, :no_unit)

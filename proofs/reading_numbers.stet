@@ -36,10 +36,11 @@ proof fn plain_form_is_read(convention: NumberConvention, text: Str, layout: Lay
 
   spec chars = sides_of(convention, text, layout).0.chars.remaining()
   prove if chars.size > 0 { chars[0] is '0'..='9' and whole.size > 0 }
-  splits(plain, if is_negative { ['-'] } else { [] }, whole, fraction)
+  decimal_finds_the_same_parts(plain, if is_negative { ['-'] } else { [] }, whole, fraction)
 }
 
-proof fn splits(plain: Str, sign: [u8], whole: [u8], fraction: [u8]) {
+// The same, for any text that's made of a sign, a whole part and a fraction.
+proof fn decimal_finds_the_same_parts(plain: Str, sign: [u8], whole: [u8], fraction: [u8]) {
   require sign.size == 0 or sign == ['-']
   require every byte in whole { '0' <= byte <= '9' }
   require every byte in fraction { '0' <= byte <= '9' }

@@ -32,7 +32,7 @@ test "a decimal mark that touches a unit is read only if the unit ends in $, £ 
   }
 }
 
-test "a unit may be left out unless it has one of the six signs for a fraction" {
+test "a unit may be left out unless it has one of the six signs, such as % and ¢" {
   (plain, form, side) =
     (number_pattern("-####.##"), each("_", "US_/l"), each(Side.before, Side.after))
   var needed = ""
