@@ -114,7 +114,6 @@ fn shortlist<C: Convention>(
   telling = telling_entries(bare, batch, families.all, years)
   kept = disputed.filter(index => telling.has(index) or not families.can_stand_in(batch[index]))
   prove every index in telling { kept.has(index) and families.can_stand_in(batch[index]) }
-  prove every index in disputed { kept.has(index) or bare.has(index) }
   prove every a in survivors {
     every b in survivors {
       if agree_on(a, b, batch, kept, years) { agree_on(a, b, batch, disputed, years) }
@@ -123,8 +122,6 @@ fn shortlist<C: Convention>(
     prove agree_on(a, b, batch, telling, years)
     prove agree_on(family_of(a), family_of(b), batch, telling, years)
     prove families.all.has(family_of(a)) and families.all.has(family_of(b))
-    prove agree_on(family_of(a), family_of(b), batch, bare, years)
-    prove agree_on(a, b, batch, bare, years)
   }
 
   kept

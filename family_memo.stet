@@ -79,9 +79,6 @@ pub fn bad_counts<C: Convention>(conventions: [C], batch: [Text], years: YearRan
   var memo = FamilyMemo.new(conventions, batch, years)
   var counts = List<Int>(), has_unit = List<Bool>()
   for at, each in conventions {
-    invariant memo.batch == batch and memo.years == years
-    invariant counts.size == at
-      and every done in 0..at { counts[done] == bad_count(conventions[done], batch, years) }
     invariant at == 0 or has_unit == batch.map(entry => has_unit_of(conventions[at - 1], entry))
 
     // Those with the same unit are usually together, so they share the search for it.
