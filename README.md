@@ -190,7 +190,7 @@ These times are for a million entries with their report, in an optimized program
 
 | The batch | About |
 |-|-|
-| Dates, with a range or without, or amounts that leave few survivors | 0.1 to 1 s |
+| Dates, with a range or without, or amounts that leave few survivors | 0.1 to 2 s |
 | Amounts that leave many, such as plain integers or `1,250`, with 16 of `n/a` allowed as bad | 4 to 5 s |
 | The same, with 16 stray currencies in place of those | 5 s |
 | Dollars with one `n/a`, so that nothing survives | 5 s |
